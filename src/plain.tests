@@ -20,3 +20,22 @@ pub fn passes_slow_check(words: [List<Size>]) -> Bool {
 pub fn words_of(text: Str) -> List<List<Size>> {
   text.words().map(word => word.bytes.map(digit => Size(Int(digit) - '0')))
 }
+
+pub fn all_words(colours: Size, length: Size) -> List<List<Size>> {
+  if length == 0 { return [[]] }
+  all_words(colours, length - 1)
+    .flat_map(word => List.filled_by(colours, last => word + [Size(last)]))
+}
+
+// The size of the largest code that has all of `code`, and otherwise only words from `optional`.
+pub fn largest_size(code: List<List<Size>>, optional: [List<Size>]) -> Int {
+  var largest = code.size
+  for index, word in optional {
+    larger = code + [word]
+    if passes_slow_check(larger) {
+      largest = max(largest, largest_size(larger, optional[index + 1..]))
+    }
+  }
+
+  largest
+}
