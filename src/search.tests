@@ -1,0 +1,48 @@
+import ./plain { all_words, largest_size, passes_slow_check }
+
+fn size_and_verdict(colours: Int, length: Int) -> (Int, Verdict) {
+  finding = find_code(Families.new(colours, length), 100_000)
+  (finding.code.words.size, finding.verdict)
+}
+
+// The sizes are the published maximums.
+test size_and_verdict {
+  5, 1 => (5, :every_family)
+  4, 2 => (5, :exhausted)
+  6, 2 => (12, :exhausted)
+  4, 3 => (20, :every_family)
+  2, 4 => (3, :every_family)
+  3, 4 => (18, :every_family)
+  4, 4 => (57, :unproved)
+  4, 5 => (204, :every_family)
+  2, 6 => (9, :every_family)
+  2, 8 => (30, :every_family)
+}
+
+test "whatever the budget, a code is only called the largest if it is" (budget: u8) {
+  (colours, length, largest) = each((4, 2, 5), (5, 2, 8), (3, 3, 8), (3, 4, 18), (2, 6, 9))
+  finding = find_code(Families.new(colours, length), 8 * Int(budget))
+  expect passes_slow_check(finding.code.words)
+  expect finding.choices <= 8 * Int(budget)
+  if finding.verdict is :unproved {
+    expect finding.choices == 8 * Int(budget)
+  } else {
+    expect finding.code.words.size == largest
+  }
+}
+
+test "it agrees with trying every set of words" {
+  (colours, length) = each((2, 2), (3, 2), (4, 2), (2, 3), (2, 4))
+  expect size_and_verdict(colours, length).0 == largest_size([], all_words(colours, length))
+}
+
+test "a tiny budget gives a word for each choice" {
+  budget = each(0..=5)
+  finding = find_code(Families.new(4, 4), budget)
+  expect finding.code.words.size == budget and finding.verdict == :unproved
+}
+
+test "the workers give the same code every time" {
+  families = Families.new(5, 4)
+  expect find_code(families, 5000).code.words == find_code(families, 5000).code.words
+}
