@@ -1,0 +1,70 @@
+// A key gives meanings to a code's words. The first marks the start of a message, the next ones are
+// letters, and any others are spare.
+import unicode
+import ./code { Code, Word }
+import ./palette { Palette }
+
+pub type Key {
+  pub readonly palette: Palette,
+  pub readonly code: Code,
+  pub readonly letters: List<Char>,
+}
+  claim @letters.size < @code.words.size
+  claim every i in 0..@letters.size {
+    every j in 0..i { @letters[i] != @letters[j] }
+  }
+
+pub type KeyError =
+  | too_few_words(needed: Int, found: Int)
+  | repeated_letter(Char)
+  | unprintable(Char)
+
+pub KeyError is Shown {
+  fn text(self) -> Text {
+    match self {
+      :too_few_words(needed, found) =>
+        "the letters and the start need {needed} words, but the code has {found}"
+      :repeated_letter(letter) => "{label(letter)} has two words"
+      :unprintable(letter) => "{label(letter)} can't be a letter, since it can't be printed"
+    }
+  }
+}
+
+const in_order = " ABCDEFGHIJKLMNOPQRSTUVWXYZ0123456789.,!?'-&:()♥"
+const by_usefulness = " ETAOINSHRDLCUMWFGYPBVKJXQZ♥.!?,'0123456789-&:()"
+
+pub fn Key.new(take palette: Palette, take code: Code, take letters: List<Char>) -> Key {
+  if letters.size >= code.words.size {
+    fail KeyError.too_few_words(letters.size + 1, code.words.size)
+  }
+
+  var seen = Set<Char>()
+  for letter in letters {
+    if not unicode.is_printable(letter) { fail KeyError.unprintable(letter) }
+    if not seen.add(letter) { fail KeyError.repeated_letter(letter) }
+  }
+
+  Key { palette, code, letters }
+}
+
+pub fn Key.start_word(self) -> read Word { @code.words[0] }
+
+// The letters' words, in the same order.
+pub fn Key.letter_words(self) -> [Word] { @code.words[1..@letters.size + 1] }
+
+pub fn Key.spare_words(self) -> [Word] { @code.words[@letters.size + 1..] }
+
+// The most useful letters for English that a code of this size has room for.
+pub fn usual_letters(word_count: Size) -> List<Char> {
+  fitting = by_usefulness.char_list().first_items(max(word_count - 1, 0))
+  in_order.char_list().filter(letter => fitting.has(letter))
+}
+
+// The different characters of a text, in the order that they first appear.
+pub fn letters_in(text: Str) -> List<Char> { Set.of(text.char_list()).into_list() }
+
+// How a letter is shown where it stands alone.
+pub fn label(letter: Char) -> Text {
+  if letter == ' ' { return "space" }
+  if unicode.is_printable(letter) { "{letter}" } else { "U+{Int(letter).hex(4).upper_ascii()}" }
+}

@@ -1,0 +1,26 @@
+import ./plain { words_of }
+import ./samples { small_key }
+
+test "the first word is the start, and those after the letters are spare" {
+  key = small_key()
+  expect key.start_word() == [0, 0, 1]
+  expect key.letter_words() == words_of("002 101 102 112") and key.spare_words() == words_of("202")
+}
+
+test "letters have to fit, differ and be printable" {
+  key = small_key()
+  expect Key.new(key.palette, key.code, "ABCDE".char_list()).spare_words().is_empty()
+  expect Key.new(key.palette, key.code, "ABCDEF".char_list()) fails :too_few_words(7, 6)
+  expect Key.new(key.palette, key.code, "ABA".char_list()) fails :repeated_letter('A')
+  expect Key.new(key.palette, key.code, "A\n".char_list()) fails :unprintable('\n')
+}
+
+test "a small code gets the commonest letters" {
+  expect usual_letters(1).is_empty()
+  expect usual_letters(6) == " AEOT".char_list()
+  expect usual_letters(28) == " ABCDEFGHIJKLMNOPQRSTUVWXYZ".char_list()
+  expect usual_letters(1000) == in_order.char_list() and in_order.size == by_usefulness.size
+}
+
+expect letters_in("Anna ♥ Bob") == "Ana ♥Bob".char_list()
+expect ['x', ' ', '\t'].map(letter => label(letter)) == ["x", "space", "U+0009"]

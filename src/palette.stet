@@ -1,0 +1,63 @@
+// The names of the user's thread colours.
+import unicode
+import ./code { Colour }
+
+pub type Palette {
+  pub readonly names: List<Text>,
+  // Each name is here with its case folded.
+  by_name: Map<Text, Colour>,
+} where names.size >= 2
+
+pub type PaletteError = too_few | bad_name(Text) | repeated(Text) | unknown(Text) | ambiguous(Text)
+
+pub PaletteError is Shown {
+  fn text(self) -> Text {
+    match self {
+      :too_few => "at least two colours are needed, with spaces between them"
+      :bad_name(name) =>
+        "\"{name}\" can't be a colour: use one word with no comma, such as light-blue"
+      :repeated(name) => "the colour {name} is listed twice"
+      :unknown(name) => "{name} isn't one of the key's colours"
+      :ambiguous(name) => "{name} could be more than one of the key's colours"
+    }
+  }
+}
+
+pub fn Palette.new(take names: List<Text>) -> Palette {
+  if names.size < 2 { fail PaletteError.too_few }
+  var by_name = Map<Text, Colour>()
+  for colour, name in names {
+    if not is_name(name) { fail PaletteError.bad_name(name) }
+    folded = unicode.name_key(name)
+    if by_name.has(folded) { fail PaletteError.repeated(name) }
+    by_name[folded] = colour
+  }
+
+  Palette { names, by_name }
+}
+
+// Finds a colour by its name in any case, or by a beginning that no other name has.
+pub fn Palette.find(self, name: Str) -> Colour {
+  folded = unicode.name_key(name)
+  if @by_name.get(folded) is some(colour) { return colour }
+  match @by_name.filter_map((full, colour) => if full.starts_with(folded) {
+    some(colour)
+  } else {
+    none
+  }) {
+    [] => fail PaletteError.unknown(name)
+    [colour] => colour
+    else => fail PaletteError.ambiguous(name)
+  }
+}
+
+// Reads colours that have spaces, commas or line breaks between them.
+pub fn Palette.parse_rows(self, text: Str) -> List<Colour> {
+  text.replace(",", " ").words().map(name => @find(name))
+}
+
+pub fn Palette.names_of(self, rows: [Colour]) -> List<Text> { rows.map(colour => @names[colour]) }
+
+fn is_name(name: Str) -> Bool {
+  not name.is_empty() and name.chars.all(c => unicode.is_printable(c) and c != ' ' and c != ',')
+}
