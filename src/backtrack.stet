@@ -5,7 +5,7 @@ import ./board { Board, Puzzle }
 import ./families { WordId }
 
 // How many more words may be chosen.
-pub type Budget = Size
+pub type Budget = Int where it >= 0
 
 pub type Outcome =
   | better     // The board's chosen words are more than the number to beat.

@@ -7,7 +7,7 @@ fn exhaust(edit board: Board, puzzle: Puzzle, slice: Budget) -> List<WordId> {
   fixed = board.chosen.size
   var best = copy board.chosen
   loop {
-    var budget = slice
+    var budget: Budget = slice
     match advance(edit board, puzzle, fixed, best.size, edit budget) {
       :better => best = board.chosen
       :paused => expect budget == 0

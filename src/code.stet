@@ -6,7 +6,7 @@ pub type Colour = Size
 pub type Word = List<Colour>
 
 // The number of rows in a word.
-pub type Length = Size where it >= 1
+pub type Length = Int where it >= 1
 
 pub type Code { pub readonly length: Length, pub readonly words: List<Word> }
   claim is_code(@words, @length)

@@ -15,6 +15,12 @@ pub const max_words = 1 << 22
 pub type ColourCount = Size where it >= 2
 pub data TooManyWords {}
 
+pub TooManyWords is Shown {
+  fn text(self) -> Text {
+    "there are over {max_words.with_commas()} possible words: use fewer colours or fewer rows"
+  }
+}
+
 const no_family: FamilyId = u32.max_value()
 
 pub type Families {

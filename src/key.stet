@@ -54,6 +54,11 @@ pub fn Key.letter_words(self) -> [Word] { @code.words[1..@letters.size + 1] }
 
 pub fn Key.spare_words(self) -> [Word] { @code.words[@letters.size + 1..] }
 
+// The characters of the text that have no word.
+pub fn Key.lacking(self, text: Str) -> Text {
+  letters_in(text).filter(letter => not @letters.has(letter)).map(letter => label(letter)).join(" ")
+}
+
 // The most useful letters for English that a code of this size has room for.
 pub fn usual_letters(word_count: Size) -> List<Char> {
   fitting = by_usefulness.char_list().first_items(max(word_count - 1, 0))

@@ -13,7 +13,7 @@ pub type Verdict =
   | exhausted     // It's the largest, since the backtracking ended without a larger one.
   | unproved
 
-pub data Finding { code: Code, verdict: Verdict, choices: Size }
+pub data Finding { code: Code, verdict: Verdict, choices: Int }
 
 const walker_count = 3
 
@@ -28,7 +28,7 @@ type Exhaustive { board: Board, best: List<WordId> = [], is_finished: Bool = fal
 
 pub fn find_code(families: Families, budget: Budget) -> Finding {
   puzzle = Puzzle.new(families)
-  var left = budget
+  var left: Budget = budget
   var best = first_code(puzzle, edit left), is_exhausted = false
   if best.size < families.count() and left > 0 {
     is_exhausted = improve(puzzle, edit best, edit left)
