@@ -2,6 +2,8 @@
 import ./code { Colour }
 import ./key { Key }
 
+part proofs/bracelet
+
 pub data UnknownLetter { letter: Char }
 
 // `start` is the position of the start word's first row.
@@ -31,6 +33,21 @@ pub spec fn cut(rows: [Colour], at: Int) -> [Colour] {
   if 0 <= at <= rows.size { rows[at..] + rows[..at] } else { rows }
 }
 
+// Says that these rows are the bracelet of this message, beginning at any of them.
+pub spec fn carries(key: Key, rows: [Colour], message: [Char]) -> Bool {
+  any start in 0..rows.size { spells(key, cut(rows, start), message) }
+}
+
+// This joins the claims of `weave` to those of `read`.
+pub proof fn any_cut_carries(key: Key, rows: [Colour], message: [Char], at: Int) {
+  require spells(key, rows, message), 0 <= at <= rows.size
+  claim carries(key, cut(rows, at), message)
+
+  start = if at == 0 { 0 } else { rows.size - at }
+  cut_twice(rows, at, start)
+  prove cut(cut(rows, at), start) == rows
+}
+
 pub fn weave(key: Key, message: [Char]) -> List<Colour> {
   claim succeeds == every letter in message { key.letters.has(letter) }
   claim if succeeds { spells(key, result, message) }
@@ -48,33 +65,69 @@ pub fn weave(key: Key, message: [Char]) -> List<Colour> {
 
 // Reads a loop that was cut at any row.
 pub fn read(key: Key, rows: [Colour]) -> Reading {
-  claim if succeeds { spells(key, cut(rows, result.start), result.message) }
-
-  length = key.code.length
-  if rows.size % length != 0 { fail Misreading.partial_word }
-  start = find_start(key, rows) else fail Misreading.no_start
-  from_start = rows[start..] + rows[..start]
-
-  var message = List<Char>()
-  for word in 1..rows.size / length {
-    invariant spells(key, from_start[..word * length], message)
-
-    index = key.letter_words().find(from_start[word * length..(word + 1) * length])
-      else fail Misreading.not_a_letter((start + word * length) % rows.size)
-    message.push(key.letters[index])
+  // Wherever a bracelet was cut, it's read as its own message.
+  claim every message: List<Char> {
+    if carries(key, rows, message) { succeeds and result.message == message }
   }
 
+  // Nothing else is read as a message.
+  claim if succeeds { spells(key, cut(rows, result.start), result.message) }
+
+  proof has_whole_words(key, rows)
+  if rows.size % key.code.length != 0 { fail Misreading.partial_word }
+  start = find_start(key, rows) else fail Misreading.no_start
+  proof only_start(key, rows, start)
+  message = read_letters(key, rows[start..] + rows[..start]) catch NotALetter { row } {
+    fail Misreading.not_a_letter((start + row) % rows.size)
+  }
+
+  proof one_message(key, cut(rows, start), message)
   Reading { message, start }
 }
 
 // The code is comma-free, so in a real bracelet the start word can't appear anywhere by accident.
 fn find_start(key: Key, rows: [Colour]) -> Size? {
+  claim if result is some(at) { at < rows.size and starts_at(key, rows, at) }
+  claim if result is none {
+    every at in 0..rows.size { not starts_at(key, rows, at) }
+  }
+
   length = key.code.length
   if rows.size < length { return none }
   overlapped = rows + rows[..length]
   for at in 0..rows.size {
+    invariant every before in 0..at { not starts_at(key, rows, before) }
+
+    prove overlapped[at..at + length] == cut(rows, at)[..length]
     if overlapped[at..at + length] == key.start_word() { return at }
   }
 
   none
+}
+
+data NotALetter { row: Size }
+
+fn read_letters(key: Key, rows: [Colour]) -> List<Char> {
+  proved require rows.size % key.code.length == 0 and starts_at(key, rows, 0)
+  claim if succeeds { spells(key, rows, result) }
+  claim if fails {
+    every message: List<Char> { not spells(key, rows, message) }
+  }
+
+  length = key.code.length
+  var message = List<Char>()
+  for word in 1..rows.size / length {
+    invariant message.size == word - 1 and spells(key, rows[..word * length], message)
+
+    proof is_letter(key, rows, word)
+    index = key.letter_words().find(rows[word * length..(word + 1) * length])
+      else fail NotALetter { row: word * length }
+    message.push(key.letters[index])
+  }
+
+  message
+}
+
+spec fn starts_at(key: Key, rows: [Colour], at: Int) -> Bool {
+  rows.size >= key.code.length and cut(rows, at)[..key.code.length] == key.code.words[0]
 }

@@ -1,0 +1,92 @@
+// Why a bracelet reads the same wherever it's cut. The heart of it is `one_start`.
+part of bracelet
+
+// The rows of a bracelet's nth word, where the start word is the 0th.
+spec fn nth_word(key: Key, rows: [Colour], n: Int) -> [Colour] {
+  length = key.code.length
+  if 0 <= n and (n + 1) * length <= rows.size { rows[n * length..(n + 1) * length] } else { [] }
+}
+
+// Each word of a bracelet is in the code, and only the first is the start word.
+proof fn is_codeword(key: Key, rows: [Colour], message: [Char], n: Int) {
+  require spells(key, rows, message), 0 <= n <= message.size
+  claim (n + 1) * key.code.length <= rows.size
+  claim key.code.words.has(nth_word(key, rows, n))
+  claim n == 0 or nth_word(key, rows, n) != key.code.words[0]
+
+  if n > 0 {
+    prove stands_for(key, nth_word(key, rows, n), message[n - 1])
+  }
+}
+
+proof fn is_letter(key: Key, rows: [Colour], n: Int) {
+  require 1 <= n < rows.size / key.code.length
+  claim every message: List<Char> {
+    if spells(key, rows, message) { key.letter_words().has(nth_word(key, rows, n)) }
+  } by {
+    prove n <= message.size
+    prove stands_for(key, nth_word(key, rows, n), message[n - 1])
+    prove every i in 0..key.letters.size { key.letter_words()[i] == key.code.words[i + 1] }
+  }
+}
+
+// Any later rows are either a letter's word, or lie across two words, where the code has none.
+proof fn one_start(key: Key, rows: [Colour], message: [Char], at: Int) {
+  require spells(key, rows, message), 0 < at < rows.size
+  claim not starts_at(key, rows, at)
+
+  length = key.code.length
+  (n, offset) = (at / length, at % length)
+  next = if n == message.size { 0 } else { n + 1 }
+  is_codeword(key, rows, message, n)
+  is_codeword(key, rows, message, next)
+  (first, second) = (nth_word(key, rows, n), nth_word(key, rows, next))
+  prove cut(rows, at)[..length] == (first + second)[offset..offset + length] by {
+    cases n == message.size
+  }
+
+  if offset > 0 {
+    prove code.is_clear_at(key.code.words, offset)
+    prove not code.straddles(key.code.words[0], first, second, offset)
+  }
+}
+
+proof fn cut_twice(rows: [Colour], first: Int, second: Int) {
+  require 0 <= first <= rows.size, 0 <= second <= rows.size
+  claim cut(cut(rows, first), second) == cut(
+    rows,
+    if first + second < rows.size { first + second } else { first + second - rows.size },
+  )
+}
+
+proof fn has_whole_words(key: Key, rows: [Colour]) {
+  claim every message: List<Char> {
+    if carries(key, rows, message) {
+      rows.size % key.code.length == 0 and any start in 0..rows.size { starts_at(key, rows, start) }
+    }
+  }
+}
+
+// Wherever the start word is found, that's where the bracelet begins.
+proof fn only_start(key: Key, rows: [Colour], found: Int) {
+  require 0 <= found < rows.size, starts_at(key, rows, found)
+  claim every message: List<Char> {
+    if carries(key, rows, message) { spells(key, cut(rows, found), message) }
+  } by {
+    prove every start in 0..rows.size {
+      if spells(key, cut(rows, start), message) { start == found }
+    } by {
+      distance = if start <= found { found - start } else { found - start + rows.size }
+      cut_twice(rows, start, distance)
+      if distance > 0 { one_start(key, cut(rows, start), message, distance) }
+    }
+  }
+}
+
+// No two letters have the same word.
+proof fn one_message(key: Key, rows: [Colour], message: [Char]) {
+  require spells(key, rows, message)
+  claim every other: List<Char> {
+    if spells(key, rows, other) { other == message }
+  }
+}
