@@ -68,6 +68,12 @@ pub fn usual_letters(word_count: Size) -> List<Char> {
 // The different characters of a text, in the order that they first appear.
 pub fn letters_in(text: Str) -> List<Char> { Set.of(text.char_list()).into_list() }
 
+pub fn text_of(letters: [Char]) -> Text {
+  var text = ""
+  for letter in letters { text.push_char(letter) }
+  text
+}
+
 // How a letter is shown where it stands alone.
 pub fn label(letter: Char) -> Text {
   if letter == ' ' { return "space" }
