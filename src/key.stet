@@ -54,6 +54,14 @@ pub fn Key.letter_words(self) -> [Word] { @code.words[1..@letters.size + 1] }
 
 pub fn Key.spare_words(self) -> [Word] { @code.words[@letters.size + 1..] }
 
+// The characters of a message. One that the key only has in the other case is changed to that.
+pub fn Key.letters_for(self, message: Str) -> List<Char> {
+  message.char_list().map(typed => {
+    forms = [typed, unicode.upper_char(typed), unicode.lower_char(typed)]
+    forms.first_where(form => @letters.has(form)) else typed
+  })
+}
+
 // The characters of the text that have no word.
 pub fn Key.lacking(self, text: Str) -> Text {
   letters_in(text).filter(letter => not @letters.has(letter)).map(letter => label(letter)).join(" ")

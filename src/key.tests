@@ -22,5 +22,12 @@ test "a small code gets the commonest letters" {
   expect usual_letters(1000) == in_order.char_list() and in_order.size == by_usefulness.size
 }
 
+test "a letter's case is only changed if the key needs that" {
+  key = small_key()
+  expect text_of(key.letters_for("ab Éx")) == "AB éx"
+  expect text_of(Key.new(key.palette, key.code, ['a', 'A']).letters_for("aA")) == "aA"
+  expect key.lacking("A\txBx") == "U+0009 x"
+}
+
 expect letters_in("Anna ♥ Bob") == "Ana ♥Bob".char_list()
 expect ['x', ' ', '\t'].map(letter => label(letter)) == ["x", "space", "U+0009"]

@@ -2,6 +2,9 @@
 import cli
 import io
 import system
+import terminal
+import ./bracelet
+import ./chart
 import ./code { Length }
 import ./families { Families }
 import ./key { Key }
@@ -11,7 +14,8 @@ import ./search { Finding }
 
 // Designs comma-free codes over thread colours, and weaves messages into bracelets with them.
 type Command =
-  | design(colour: List<Text>, Design)  // search for a large code, and print its key
+  | design(colour: List<Text>, Design)           // search for a large code, and print its key
+  | weave(key: cli.File, message: Words, Weave)  // print a knotting chart for a message
 
 data Design {
   length: Length,                // the number of rows in each word
@@ -19,6 +23,11 @@ data Design {
   budget: Choices = 20_000_000,  // the most choices that the search may try
 }
 
+data Weave {
+  rows: Bool,  // print only the colour of each row
+}
+
+type Words = List<Text> where it.size > 0
 type Choices = Int where it >= 1
 
 Command is cli.Cli
@@ -47,6 +56,7 @@ fn main() -> u8 {
 fn run(command: Command) {
   match command {
     :design(colours, options) => design(colours, options)
+    :weave(file, words, options) => weave(load_key(file), words.join(" "), options)
   }
 }
 
@@ -86,6 +96,30 @@ fn summary(finding: Finding, family_count: Int) -> Text {
   }
 
   "{found}\n{verdict}"
+}
+
+fn weave(chosen: Key, text: Str, options: Weave) {
+  message = chosen.letters_for(text)
+  rows = bracelet.weave(chosen, message) catch _ {
+    missing = chosen.lacking(key.text_of(message))
+    fail Failure { problem: :impossible, message: "the key has no word for {missing}" }
+  }
+
+  if options.rows {
+    print("{chosen.palette.names_of(rows).join(" ")}\n")
+  } else {
+    print(chart.draw(chosen, message, rows, terminal.palette(:output)))
+  }
+}
+
+fn load_key(file: cli.File) -> Key {
+  text = io.read_text(file.path()) catch e {
+    fail Failure { problem: :bad_input, message: e.unquoted() }
+  }
+
+  key_file.parse(text) catch e {
+    fail Failure { problem: :bad_input, message: "{file.text()}: {e.reason}" }
+  }
 }
 
 fn print(text: Str) {

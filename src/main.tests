@@ -1,7 +1,9 @@
 // These tests run the real main on a simulated machine.
-import server/scenarios { CommandResult, run_command }
+import server/scenarios { CommandResult, run_command, write_file }
 
-fn with_tool(scene: fn()) { scenarios.run(main, autostart: false, scene) }
+fn with_tool(scene: fn()) {
+  scenarios.run(main, autostart: false, files: [("key", tiny_key)], scene)
+}
 
 fn refusal(exit_code: u8, message: Str) -> CommandResult {
   CommandResult { exit_code, stderr: "bracelet: {message}\n" }
@@ -48,5 +50,31 @@ test "design refuses what it can't do" with scenarios {
       exit_code: 1,
       stderr: "Found 2 words in 2 choices.\n{every_family}\nbracelet: the letters and the start need 3 words, but the code has 2\n",
     }
+  })
+}
+
+test "weave prints a chart, or just the rows" with scenarios {
+  with_tool(() => {
+    expect run_command("weave key Oh").stdout
+      .starts_with("\"oh\" in 12 rows\n\n 1  ●●●●●●  red   ┐ start\n")
+    expect run_command("weave key o --rows")
+      == CommandResult { stdout: "red red red blue blue red red blue\n" }
+  })
+}
+
+test "weave names every letter that the key lacks" with scenarios {
+  with_tool(() => {
+    expect run_command("weave key Oh no no") == refusal(1, "the key has no word for space n")
+  })
+}
+
+test "a key that's missing or spoiled isn't used" with scenarios {
+  with_tool(() => {
+    expect run_command("weave lost o") == refusal(2, "lost: no such file or folder")
+    write_file("key", tiny_key + "x red red blue red\n")
+    expect run_command("weave key o") == refusal(
+      2,
+      "key: line 6: not comma-free: this word appears 1 row into the words of lines 4 and 6",
+    )
   })
 }
