@@ -3,9 +3,9 @@ import cli
 import io
 import system
 import terminal
-import ./bracelet
+import ./bracelet { Misreading }
 import ./chart
-import ./code { Length }
+import ./code { Colour, Length }
 import ./families { Families }
 import ./key { Key }
 import ./key_file
@@ -16,6 +16,8 @@ import ./search { Finding }
 type Command =
   | design(colour: List<Text>, Design)           // search for a large code, and print its key
   | weave(key: cli.File, message: Words, Weave)  // print a knotting chart for a message
+  // read a loop's colours, given here or on standard input
+  | read(key: cli.File, colour: List<Text>)
 
 data Design {
   length: Length,                // the number of rows in each word
@@ -57,6 +59,7 @@ fn run(command: Command) {
   match command {
     :design(colours, options) => design(colours, options)
     :weave(file, words, options) => weave(load_key(file), words.join(" "), options)
+    :read(file, colours) => read(load_key(file), colours)
   }
 }
 
@@ -110,6 +113,35 @@ fn weave(chosen: Key, text: Str, options: Weave) {
   } else {
     print(chart.draw(chosen, message, rows, terminal.palette(:output)))
   }
+}
+
+fn read(chosen: Key, colours: List<Text>) {
+  pattern = if colours.is_empty() { read_input() } else { colours.join(" ") }
+  rows = chosen.palette.parse_rows(pattern) catch e {
+    fail Failure { problem: :bad_input, message: "{e}" }
+  }
+
+  reading = bracelet.read(chosen, rows) catch misreading {
+    fail Failure { problem: :impossible, message: explain(misreading, chosen, rows) }
+  }
+
+  print("{key.text_of(reading.message)}\n")
+}
+
+fn explain(misreading: Misreading, chosen: Key, rows: [Colour]) -> Text {
+  reason = match misreading {
+    :partial_word => "each word has {chosen.code.length} rows, but the loop has {rows.size}"
+    :no_start => "the start word isn't in this loop"
+    :not_a_letter(row) => "the word that begins at row {row + 1} isn't a letter"
+  }
+
+  _ = bracelet.read(chosen, rows.reversed()) catch _ { return reason }
+  "{reason}; try reading it in the other direction"
+}
+
+fn read_input() -> Text {
+  input = io.read_stdin() catch e { fail Failure { problem: :bad_input, message: e.unquoted() } }
+  input.into_text() else fail Failure { problem: :bad_input, message: "the input isn't UTF-8" }
 }
 
 fn load_key(file: cli.File) -> Key {

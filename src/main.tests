@@ -78,3 +78,38 @@ test "a key that's missing or spoiled isn't used" with scenarios {
     )
   })
 }
+
+test "read takes colours from its arguments or its input" with scenarios {
+  with_tool(() => {
+    expect run_command("read key r b r r r b b r") == CommandResult { stdout: "o\n" }
+    expect run_command("read key", input: "Red, red, red, blue\nblue, blue, red, blue\n")
+      == CommandResult { stdout: "h\n" }
+  })
+}
+
+test "read says why a pattern isn't a bracelet" with scenarios {
+  with_tool(() => {
+    expect run_command("read key r r r green") == refusal(2, "green isn't one of the key's colours")
+    expect run_command("read key r r r b b")
+      == refusal(1, "each word has 4 rows, but the loop has 5")
+    expect run_command("read key", input: "") == refusal(1, "the start word isn't in this loop")
+    expect run_command("read key b b r r r b b b")
+      == refusal(1, "the word that begins at row 7 isn't a letter")
+    expect run_command("read key b r b b b r r r") == refusal(
+      1,
+      "the word that begins at row 2 isn't a letter; try reading it in the other direction",
+    )
+  })
+}
+
+test "a designed key weaves a message that's read back from every cut" with scenarios {
+  with_tool(() => {
+    write_file("key", run_command("design red white blue -n 4").stdout)
+    rows = run_command("weave key hello world --rows").stdout.words().map(name => copy name)
+    expect rows.size == 48
+    for at in 0..rows.size {
+      expect run_command("read key", input: (rows[at..] + rows[..at]).join(" "))
+        == CommandResult { stdout: "HELLO WORLD\n" }
+    }
+  })
+}
