@@ -38,13 +38,16 @@ pub fn Key.new(take palette: Palette, take code: Code, take letters: List<Char>)
     fail KeyError.too_few_words(letters.size + 1, code.words.size)
   }
 
+  check_letters(letters)
+  Key { palette, code, letters }
+}
+
+pub fn check_letters(letters: [Char]) {
   var seen = Set<Char>()
   for letter in letters {
     if not unicode.is_printable(letter) { fail KeyError.unprintable(letter) }
     if not seen.add(letter) { fail KeyError.repeated_letter(letter) }
   }
-
-  Key { palette, code, letters }
 }
 
 pub fn Key.start_word(self) -> read Word { @code.words[0] }

@@ -69,6 +69,13 @@ fn design(colours: List<Text>, options: Design) {
     fail Failure { problem: :bad_input, message: "{e}" }
   }
 
+  // A search can be long, so this is tested first.
+  if options.letters is some(text) {
+    key.check_letters(key.letters_in(text)) catch e {
+      fail Failure { problem: :bad_input, message: "{e}" }
+    }
+  }
+
   finding = search.find_code(families, options.budget)
   io.print_error(summary(finding, families.count()))
 
@@ -84,7 +91,7 @@ fn design(colours: List<Text>, options: Design) {
 
   missing = designed.lacking("ABCDEFGHIJKLMNOPQRSTUVWXYZ")
   if options.letters is none and not missing.is_empty() {
-    io.print_error("There's no room for {missing}. Choose your own letters with --letters.")
+    io.print_error("There's no room for {missing}. Add colours or rows, or choose with --letters.")
   }
 
   print(key_file.format(designed))

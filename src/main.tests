@@ -24,8 +24,9 @@ test "design prints a key, and says what it found on standard error" with scenar
   with_tool(() => {
     expect run_command("design red blue -n 4 --letters oho")
       == CommandResult { stdout: tiny_key, stderr: "Found 3 words in 3 choices.\n{every_family}\n" }
-    expect run_command("design a b c d -n 3").stderr
-      .ends_with("There's no room for B J K P Q V X Z. Choose your own letters with --letters.\n")
+    expect run_command("design a b c d -n 3").stderr.ends_with(
+      "There's no room for B J K P Q V X Z. Add colours or rows, or choose with --letters.\n"
+    )
   })
 }
 
@@ -44,6 +45,8 @@ test "design refuses what it can't do" with scenarios {
       == refusal(2, "at least two colours are needed, with spaces between them")
     expect run_command("design a b -n 23")
       == refusal(2, "there are over 4,194,304 possible words: use fewer colours or fewer rows")
+    expect run_command("design a b -n 3 --letters x\u{200b}")
+      == refusal(2, "U+200B can't be a letter, since it can't be printed")
     expect run_command("design a b -n 0").exit_code == 2
     expect run_command("design a b -n 3 --budget 0").exit_code == 2
     expect run_command("design a b -n 3 --letters xy") == CommandResult {
