@@ -2,6 +2,21 @@
 # Runs the built program, $PROGRAM, on searches of millions of choices.
 set -eu
 
+# The slow check of the key that was printed, which shares nothing with the program.
+slow_check() {
+  awk 'NR > 2 { word = ""; for (i = 2; i <= NF; i++) word = word " " $i; words[word] = 1; rows = NF - 1 }
+    END {
+      for (first in words) for (second in words) {
+        split(first second, pair, " ")
+        for (offset = 1; offset < rows; offset++) {
+          across = ""
+          for (i = 1; i <= rows; i++) across = across " " pair[offset + i]
+          if (across in words) { print across " is in" first second; exit 1 }
+        }
+      }
+    }' key
+}
+
 # Designs a key, and checks what the program says about it.
 expect_design() {
   size=$1 verdict=$2
@@ -11,6 +26,9 @@ expect_design() {
     echo "design $*: expected $size words and '$verdict', but got: $(cat err)"
     exit 1
   fi
+
+  [ "$(wc -l < key)" -eq $((size + 2)) ]
+  slow_check
 }
 
 # The maximums for four rows, 57 and 139, are from Knuth's Art of Computer Programming, 7.2.2.
