@@ -1,6 +1,6 @@
-// The whole search. It starts from Scholtz's picks. If those leave a family out, three walkers look
-// for a larger code while a fourth worker backtracks through every code, to show that there's none.
-// The workers only meet between rounds, so the answer is the same on any number of cores.
+// The whole search. It starts from Scholtz's picks. If those leave a family out, walkers look for a
+// larger code, while in a small puzzle one worker backtracks through every code, to show that
+// there's none. They only meet between rounds, so the answer is the same on any number of cores.
 import ./backtrack { Budget }
 import ./board { Board, Puzzle }
 import ./code { Code }
@@ -15,7 +15,10 @@ pub type Verdict =
 
 pub data Finding { code: Code, verdict: Verdict, choices: Int }
 
-const walker_count = 3
+const worker_count = 4
+
+// Past this, trying every code could never finish, and its choices are much slower than a walker's.
+const most_families_to_exhaust = 1000
 
 // How many choices each worker makes in a round. Small puzzles end in the short early rounds.
 const first_round = 64
@@ -56,15 +59,9 @@ fn first_code(puzzle: Puzzle, edit budget: Budget) -> List<WordId> {
 
 // Returns true if the backtracking has shown that no code is larger than `best`.
 fn improve(puzzle: Puzzle, edit best: List<WordId>, edit budget: Budget) -> Bool {
-  share = budget / (walker_count + 1)
-  var workers = List.filled_by(walker_count, seed => Worker {
-    method: :walk(Walker.new(puzzle, best, seed)),
-    budget: share,
-  })
-
-  workers.push(Worker {
-    method: :exhaust(Exhaustive { board: Board.new(puzzle) }),
-    budget: budget - walker_count * share,
+  var workers = List.filled_by(worker_count, index => Worker {
+    method: method_for(index, puzzle, best),
+    budget: budget / worker_count + Int(index < budget % worker_count),
   })
 
   var round = first_round
@@ -84,6 +81,14 @@ fn improve(puzzle: Puzzle, edit best: List<WordId>, edit budget: Budget) -> Bool
   }
 
   false
+}
+
+fn method_for(worker: Int, puzzle: Puzzle, start: [WordId]) -> Method {
+  if worker == worker_count - 1 and puzzle.families.count() <= most_families_to_exhaust {
+    :exhaust(Exhaustive { board: Board.new(puzzle) })
+  } else {
+    :walk(Walker.new(puzzle, start, seed: worker))
+  }
 }
 
 fn Worker.work(edit self, puzzle: Puzzle, round: Budget, to_beat: Int) {

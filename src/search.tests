@@ -46,3 +46,11 @@ test "the workers give the same code every time" {
   families = Families.new(5, 4)
   expect find_code(families, 5000).code.words == find_code(families, 5000).code.words
 }
+
+test "a puzzle that's too large to exhaust uses its whole budget, and claims nothing" {
+  families = Families.new(8, 4)
+  expect families.count() > most_families_to_exhaust
+  finding = find_code(families, 10_003)
+  expect finding.choices == 10_003 and finding.verdict == :unproved
+  expect finding.code.words.size > find_code(families, 1000).code.words.size
+}
