@@ -2,6 +2,8 @@
 
 ## Open questions
 - SPEC.md doesn't say what to do when a code has fewer words than the alphabet has letters. Each letter gets one word, so that all letters take the same number of rows, and a small code has only some of them.
+- SPEC.md doesn't give the budget's unit. It's counted in choices and not in seconds, so that the same command always gives the same key.
+- SPEC.md gives no largest size. The search has tables of every possible word, so it refuses more than 4,194,304 of them (colours to the power of rows), which take about 500 MB.
 
 ## Rules that must always hold
 1. No word of a code that I'm offered appears across two of its words laid end to end.
@@ -10,3 +12,13 @@
 4. A code is called the largest possible only if there's no larger one.
 5. The search stays within its budget, and gives me the best code that it found.
 6. A pattern that isn't a bracelet of my key is refused, and never read as a guess.
+
+## Other rules
+- A choice is one word put into a code that's being built. All the workers' choices count toward the budget.
+- Only this run's own evidence makes a code the largest, and never a published result. Above 1,000 families, it doesn't try to rule out every larger code.
+- There have to be at least two colours. A name is one word with no comma, and case doesn't matter.
+- A letter is one printable Unicode character. One that the key only has in the other case is woven in that case.
+- A key is printed even if its code only has room for the start word. If the letters from `--letters` don't fit, no key is printed.
+- A key's words may be in any order, and the spare ones have to be comma-free too. A spare word in a loop is refused.
+- If a loop can't be read but its reverse can, the error says to try the other direction.
+- The exit code is 1 if the letters don't fit, a message has a letter that the key lacks, or a loop isn't a bracelet. It's 2 for a bad argument, colour or key, and 3 if output was lost.
