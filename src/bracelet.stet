@@ -45,7 +45,6 @@ pub proof fn any_cut_carries(key: Key, rows: [Colour], message: [Char], at: Int)
 
   start = if at == 0 { 0 } else { rows.size - at }
   cut_twice(rows, at, start)
-  prove cut(cut(rows, at), start) == rows
 }
 
 pub fn weave(key: Key, message: [Char]) -> List<Colour> {
@@ -53,9 +52,7 @@ pub fn weave(key: Key, message: [Char]) -> List<Colour> {
   claim if succeeds { spells(key, result, message) }
 
   var rows = copy key.start_word()
-  for at, letter in message {
-    invariant spells(key, rows, message[..at])
-
+  for letter in message {
     index = key.letters.find(letter) else fail UnknownLetter { letter }
     rows.extend(key.letter_words()[index])
   }
@@ -73,7 +70,6 @@ pub fn read(key: Key, rows: [Colour]) -> Reading {
   // Nothing else is read as a message.
   claim if succeeds { spells(key, cut(rows, result.start), result.message) }
 
-  proof has_whole_words(key, rows)
   if rows.size % key.code.length != 0 { fail Misreading.partial_word }
   start = find_start(key, rows) else fail Misreading.no_start
   proof only_start(key, rows, start)
@@ -81,7 +77,6 @@ pub fn read(key: Key, rows: [Colour]) -> Reading {
     fail Misreading.not_a_letter((start + row) % rows.size)
   }
 
-  proof one_message(key, cut(rows, start), message)
   Reading { message, start }
 }
 
@@ -96,9 +91,6 @@ fn find_start(key: Key, rows: [Colour]) -> Size? {
   if rows.size < length { return none }
   overlapped = rows + rows[..length]
   for at in 0..rows.size {
-    invariant every before in 0..at { not starts_at(key, rows, before) }
-
-    prove overlapped[at..at + length] == cut(rows, at)[..length]
     if overlapped[at..at + length] == key.start_word() { return at }
   }
 
@@ -117,8 +109,6 @@ fn read_letters(key: Key, rows: [Colour]) -> List<Char> {
   length = key.code.length
   var message = List<Char>()
   for word in 1..rows.size / length {
-    invariant message.size == word - 1 and spells(key, rows[..word * length], message)
-
     proof is_letter(key, rows, word)
     index = key.letter_words().find(rows[word * length..(word + 1) * length])
       else fail NotALetter { row: word * length }

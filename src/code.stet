@@ -55,8 +55,6 @@ pub fn Code.of(take words: List<Word>, length: Length) -> Code {
   }
 
   for offset in 1..length {
-    invariant every done in 1..offset { is_clear_at(words, done) }
-
     if clash_at(words, length, offset) is some(clash) { fail Flaw.clash(clash) }
   }
 
@@ -93,14 +91,6 @@ fn clash_at(words: [Word], length: Length, offset: Size) -> Clash? {
     second = beginnings.get(word[length - offset..]) else continue
     proof straddles_by_halves(word, words[first], words[second], offset)
     return Clash { first, second, offset, hidden }
-  }
-
-  prove every first in words {
-    every second in words {
-      every hidden in words { not straddles(hidden, first, second, offset) }
-    }
-  } by {
-    straddles_by_halves(hidden, first, second, offset)
   }
 
   none

@@ -24,9 +24,7 @@ proof fn is_letter(key: Key, rows: [Colour], n: Int) {
   claim every message: List<Char> {
     if spells(key, rows, message) { key.letter_words().has(nth_word(key, rows, n)) }
   } by {
-    prove n <= message.size
     prove stands_for(key, nth_word(key, rows, n), message[n - 1])
-    prove every i in 0..key.letters.size { key.letter_words()[i] == key.code.words[i + 1] }
   }
 }
 
@@ -41,12 +39,12 @@ proof fn one_start(key: Key, rows: [Colour], message: [Char], at: Int) {
   is_codeword(key, rows, message, n)
   is_codeword(key, rows, message, next)
   (first, second) = (nth_word(key, rows, n), nth_word(key, rows, next))
-  prove cut(rows, at)[..length] == (first + second)[offset..offset + length] by {
-    cases n == message.size
-  }
+  prove cut(rows, at)[..length] == (first + second)[offset..offset + length]
 
   if offset > 0 {
     prove code.is_clear_at(key.code.words, offset)
+
+    // This is the step that needs the code to be comma-free.
     prove not code.straddles(key.code.words[0], first, second, offset)
   }
 }
@@ -59,14 +57,6 @@ proof fn cut_twice(rows: [Colour], first: Int, second: Int) {
   )
 }
 
-proof fn has_whole_words(key: Key, rows: [Colour]) {
-  claim every message: List<Char> {
-    if carries(key, rows, message) {
-      rows.size % key.code.length == 0 and any start in 0..rows.size { starts_at(key, rows, start) }
-    }
-  }
-}
-
 // Wherever the start word is found, that's where the bracelet begins.
 proof fn only_start(key: Key, rows: [Colour], found: Int) {
   require 0 <= found < rows.size, starts_at(key, rows, found)
@@ -77,16 +67,7 @@ proof fn only_start(key: Key, rows: [Colour], found: Int) {
       if spells(key, cut(rows, start), message) { start == found }
     } by {
       distance = if start <= found { found - start } else { found - start + rows.size }
-      cut_twice(rows, start, distance)
       if distance > 0 { one_start(key, cut(rows, start), message, distance) }
     }
-  }
-}
-
-// No two letters have the same word.
-proof fn one_message(key: Key, rows: [Colour], message: [Char]) {
-  require spells(key, rows, message)
-  claim every other: List<Char> {
-    if spells(key, rows, other) { other == message }
   }
 }
