@@ -1,4 +1,6 @@
+import sim
 import ./plain { all_words, largest_size, passes_slow_check }
+import ./reference/search as reference
 
 fn size_and_verdict(colours: Int, length: Int) -> (Int, Verdict) {
   finding = find_code(Families.new(colours, length), 100_000)
@@ -53,4 +55,23 @@ test "a puzzle that's too large to exhaust uses its whole budget, and claims not
   finding = find_code(families, 10_003)
   expect finding.choices == 10_003 and finding.verdict == :unproved
   expect finding.code.words.size > find_code(families, 1000).code.words.size
+}
+
+fn expect_same_as_reference(colours: Int, length: Int, budget: Budget) {
+  families = Families.new(colours, length)
+  (found, expected) = (find_code(families, budget), reference.find_code(families, budget))
+  expect found.code.words == expected.code.words
+  expect found.choices == expected.choices and found.verdict.name == expected.verdict.name
+}
+
+test "it gives the reference's answer at small sizes, whatever the budget" (budget: u16) {
+  (colours, length) =
+    sim.one_of([(3, 1), (4, 2), (7, 2), (3, 3), (3, 4), (4, 4), (2, 5), (3, 6), (2, 8)])
+  expect_same_as_reference(colours, length, budget % 3000)
+}
+
+test "it gives the reference's answer at the sizes that people design" {
+  set_time_limit(120s)
+  (colours, length) = each((5, 4), (6, 4), (8, 4), (4, 6), (5, 6), (3, 8), (2, 10), (2, 12))
+  expect_same_as_reference(colours, length, 20_000)
 }
