@@ -30,11 +30,17 @@ type Method = walk(Walker) | exhaust(Exhaustive)
 type Exhaustive { board: Board, best: List<WordId> = [], is_finished: Bool = false }
 
 pub fn find_code(families: Families, budget: Budget) -> Finding {
-  puzzle = Puzzle.new(families)
-  var left: Budget = budget
-  var best = first_code(puzzle, edit left), is_exhausted = false
-  if best.size < families.count() and left > 0 {
-    is_exhausted = improve(puzzle, edit best, edit left)
+  var left: Budget = budget, best = scholtz.picks(families), is_exhausted = false
+  if families.length % 2 == 1 {
+    // No picks clash, so there's nothing to search for.
+    best.truncate(budget)
+    left -= best.size
+  } else {
+    puzzle = Puzzle.new(families)
+    best = first_code(puzzle, best, edit left)
+    if best.size < families.count() and left > 0 {
+      is_exhausted = improve(puzzle, edit best, edit left)
+    }
   }
 
   words = best.sorted().map(word => families.spell(word))
@@ -51,9 +57,9 @@ pub fn find_code(families: Families, budget: Budget) -> Finding {
   }
 }
 
-fn first_code(puzzle: Puzzle, edit budget: Budget) -> List<WordId> {
+fn first_code(puzzle: Puzzle, picks: [WordId], edit budget: Budget) -> List<WordId> {
   var board = Board.new(puzzle)
-  backtrack.choose_greedily(edit board, puzzle, scholtz.picks(puzzle.families), edit budget)
+  backtrack.choose_greedily(edit board, puzzle, picks, edit budget)
   board.chosen
 }
 
