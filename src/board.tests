@@ -1,11 +1,12 @@
+import random
+import sim
+import ./families { Families, WordId }
 import ./plain { passes_slow_check }
+import ./reference/board as reference
 
 table Shape | colours: Int | length: Int {
-  single    | 3            | 1
   pairs     | 4            | 2
-  triples   | 3            | 3
   fours     | 3            | 4
-  fives     | 2            | 5
   sixes     | 2            | 6
 }
 
@@ -24,37 +25,83 @@ fn joinable(families: Families, chosen: [WordId], refused: [List<WordId>]) -> Li
     )
 }
 
+fn Board.live_words(self, grid: Grid<w>, families: Families) -> List<WordId> {
+  families.candidates().filter(word => @is_live(grid.candidate_of(word)))
+}
+
 test "the live words are exactly those that could join the code" (shape: Shape, steps: Steps) {
-  puzzle = Puzzle.new(Families.new(shape.colours, shape.length))
-  families = puzzle.families
-  var board = Board.new(puzzle), chosen = List<WordId>()
+  families = Families.new(shape.colours, shape.length)
+  grid = Grid<1>.new(families)
+  var board = Board.new(grid), chosen = List<WordId>()
   var refused: List<List<WordId>> = [[]]  // There is a list for each choice, and one before them.
   var live = joinable(families, chosen, refused)
   for step in steps {
     match step {
       :choose(pick) => if not live.is_empty() {
-        board.choose(puzzle, live[Int(pick) % live.size])
+        board.choose(grid, grid.candidate_of(live[Int(pick) % live.size]))
         chosen.push(live[Int(pick) % live.size])
         refused.push([])
       }
       :strike(pick) => if not live.is_empty() {
-        board.strike(puzzle, live[Int(pick) % live.size])
+        board.choose(grid, grid.candidate_of(live[Int(pick) % live.size]))
+        board.reject(grid)
         refused[chosen.size].push(live[Int(pick) % live.size])
       }
       :undo => if chosen.pop() is some(word) {
-        expect board.undo(puzzle) == word
+        board.reject(grid)
         refused.truncate(chosen.size + 1)
+        refused[chosen.size].push(word)
       }
     }
 
     live = joinable(families, chosen, refused)
-    expect board.chosen == chosen
-    expect families.candidates().filter(word => board.is_live(word)).sorted() == live
+    expect board.chosen.map(word => grid.id_of(word)) == chosen
+    expect board.live_words(grid, families).sorted() == live
     open = Set.of(live.map(word => families.family_of(word)))
-    expect board.open_families().sorted() == open.keys().sorted()
+    expect board.order[..board.open_count].sorted() == open.keys().sorted()
     expect board.ceiling() == chosen.size + open.size
     for family in open {
-      expect board.live_count(family) == live.count(word => families.family_of(word) == family)
+      expect board.rotations[board.places[family]].count_ones()
+        == live.count(word => families.family_of(word) == family)
     }
   }
+}
+
+// Makes random choices, takes back some of those after the first, and now and then starts again.
+fn follow_reference<w>(grid: Grid<w>, families: Families, seed: Int) {
+  puzzle = reference.Puzzle.new(families)
+  var rng = random.new(seed), board = Board.new(grid), model = reference.Board.new(puzzle)
+  for _ in 0..300 {
+    if rng.below(150) == 0 {
+      board.clear(grid)
+      while not model.chosen.is_empty() { _ = model.undo(puzzle) }
+    } else if board.chosen.size > 1 and (board.open_count == 0 or rng.below(4) == 0) {
+      board.reject(grid)
+      tried = model.undo(puzzle)
+      model.strike(puzzle, tried)
+    } else {
+      family = rng.choice(model.open_families()) else return
+      word = rng.choice(families.words_in(family).filter(word => model.is_live(word))) else return
+      board.choose(grid, grid.candidate_of(word))
+      model.choose(puzzle, word)
+    }
+
+    expect board.order[..board.open_count] == model.open_families()
+  }
+
+  expect board.live_words(grid, families)
+    == families.candidates().filter(word => model.is_live(word))
+}
+
+test "its families close in the same order as the reference's" (seed: u32) {
+  (colours, length) = sim.one_of([(9, 2), (4, 4), (6, 4), (3, 6), (2, 8), (2, 10), (2, 12)])
+  families = Families.new(colours, length)
+  follow_reference(Grid<1>.new(families), families, seed)
+}
+
+test "so they do when a line takes several u64s" {
+  (colours, length) = each((70, 2), (9, 4), (3, 8), (2, 14))
+  families = Families.new(colours, length)
+  follow_reference(Grid<2>.new(families), families, 1)
+  follow_reference(Grid<4>.new(families), families, 2)
 }

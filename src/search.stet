@@ -2,9 +2,10 @@
 // larger code, while in a small puzzle one worker backtracks through every code, to show that
 // there's none. They only meet between rounds, so the answer is the same on any number of cores.
 import ./backtrack { Budget }
-import ./board { Board, Puzzle }
+import ./board { Board }
 import ./code { Code }
 import ./families { Families, WordId }
+import ./grid { Candidate, Grid }
 import ./scholtz
 import ./walker { Walker }
 
@@ -25,9 +26,9 @@ const first_round = 64
 const longest_round = 1 << 17
 
 // Each worker has its own part of the budget.
-type Worker { method: Method, budget: Budget }
-type Method = walk(Walker) | exhaust(Exhaustive)
-type Exhaustive { board: Board, best: List<WordId> = [], is_finished: Bool = false }
+type Worker<w> { method: Method<w>, budget: Budget }
+type Method<w> = walk(Walker<w>) | exhaust(Exhaustive<w>)
+type Exhaustive<w> { board: Board<w>, best: List<Candidate> = [], is_finished: Bool = false }
 
 pub fn find_code(families: Families, budget: Budget) -> Finding {
   var left: Budget = budget, best = scholtz.picks(families), is_exhausted = false
@@ -36,11 +37,7 @@ pub fn find_code(families: Families, budget: Budget) -> Finding {
     best.truncate(budget)
     left -= best.size
   } else {
-    puzzle = Puzzle.new(families)
-    best = first_code(puzzle, best, edit left)
-    if best.size < families.count() and left > 0 {
-      is_exhausted = improve(puzzle, edit best, edit left)
-    }
+    is_exhausted = search_even(families, edit best, edit left)
   }
 
   words = best.sorted().map(word => families.spell(word))
@@ -57,23 +54,44 @@ pub fn find_code(families: Families, budget: Budget) -> Finding {
   }
 }
 
-fn first_code(puzzle: Puzzle, picks: [WordId], edit budget: Budget) -> List<WordId> {
-  var board = Board.new(puzzle)
-  backtrack.choose_greedily(edit board, puzzle, picks, edit budget)
+// Turns Scholtz's picks into the best code that it can find. Returns true if the backtracking has
+// shown that no code is larger.
+fn search_even(families: Families, edit words: List<WordId>, edit budget: Budget) -> Bool {
+  match families.powers[families.length / 2] {
+    0..=64 => search_grid(Grid<1>.new(families), edit words, edit budget)
+    65..=128 => search_grid(Grid<2>.new(families), edit words, edit budget)
+    129..=256 => search_grid(Grid<4>.new(families), edit words, edit budget)
+    257..=512 => search_grid(Grid<8>.new(families), edit words, edit budget)
+    513..=1024 => search_grid(Grid<16>.new(families), edit words, edit budget)
+    else => search_grid(Grid<32>.new(families), edit words, edit budget)
+  }
+}
+
+fn search_grid<w>(grid: Grid<w>, edit words: List<WordId>, edit budget: Budget) -> Bool {
+  var best = first_code(grid, words.map(word => grid.candidate_of(word)), edit budget)
+  is_exhausted =
+    best.size < grid.family_count and budget > 0 and improve(grid, edit best, edit budget)
+  words = best.map(word => grid.id_of(word))
+  is_exhausted
+}
+
+fn first_code<w>(grid: Grid<w>, picks: [Candidate], edit budget: Budget) -> List<Candidate> {
+  var board = Board.new(grid)
+  backtrack.choose_greedily(edit board, grid, picks, edit budget)
   board.chosen
 }
 
 // Returns true if the backtracking has shown that no code is larger than `best`.
-fn improve(puzzle: Puzzle, edit best: List<WordId>, edit budget: Budget) -> Bool {
+fn improve<w>(grid: Grid<w>, edit best: List<Candidate>, edit budget: Budget) -> Bool {
   var workers = List.filled_by(worker_count, index => Worker {
-    method: method_for(index, puzzle, best),
+    method: method_for(index, grid, best),
     budget: budget / worker_count + Int(index < budget % worker_count),
   })
 
   var round = first_round
-  while budget > 0 and best.size < puzzle.families.count() {
+  while budget > 0 and best.size < grid.family_count {
     to_beat = best.size
-    workers.parallel_each((_, edit worker) => worker.work(puzzle, round, to_beat))
+    workers.parallel_each((_, edit worker) => worker.work(grid, round, to_beat))
     budget = workers.sum(worker => worker.budget)
     for worker in workers {
       if worker.best().size > best.size { best = worker.best() }
@@ -89,40 +107,40 @@ fn improve(puzzle: Puzzle, edit best: List<WordId>, edit budget: Budget) -> Bool
   false
 }
 
-fn method_for(worker: Int, puzzle: Puzzle, start: [WordId]) -> Method {
-  if worker == worker_count - 1 and puzzle.families.count() <= most_families_to_exhaust {
-    :exhaust(Exhaustive { board: Board.new(puzzle) })
+fn method_for<w>(worker: Int, grid: Grid<w>, start: [Candidate]) -> Method<w> {
+  if worker == worker_count - 1 and grid.family_count <= most_families_to_exhaust {
+    :exhaust(Exhaustive { board: Board.new(grid) })
   } else {
-    :walk(Walker.new(puzzle, start, seed: worker))
+    :walk(Walker.new(grid, start, seed: worker))
   }
 }
 
-fn Worker.work(edit self, puzzle: Puzzle, round: Budget, to_beat: Int) {
+fn Worker.work(edit self, grid: Grid<w>, round: Budget, to_beat: Int) {
   var share: Budget = min(round, @budget)
   match edit @method {
     // A walker finishes its step, even if that runs past the end of the round.
     :walk(walker) => {
       stop_at = @budget - share
-      while @budget > stop_at { walker.step(puzzle, edit @budget) }
+      while @budget > stop_at { walker.step(grid, edit @budget) }
     }
     :exhaust(search) => {
       @budget -= share
-      search.resume(puzzle, to_beat, edit share)
+      search.resume(grid, to_beat, edit share)
       @budget += share
     }
   }
 }
 
-fn Worker.best(self) -> [WordId] {
+fn Worker.best(self) -> [Candidate] {
   match @method {
     :walk(walker) => walker.best
     :exhaust(search) => search.best
   }
 }
 
-fn Exhaustive.resume(edit self, puzzle: Puzzle, to_beat: Int, edit budget: Budget) {
+fn Exhaustive.resume(edit self, grid: Grid<w>, to_beat: Int, edit budget: Budget) {
   loop {
-    match backtrack.advance(edit @board, puzzle, 0, max(to_beat, @best.size), edit budget) {
+    match backtrack.advance(edit @board, grid, max(to_beat, @best.size), edit budget) {
       :better => @best = @board.chosen
       :paused => return
       :exhausted => {

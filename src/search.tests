@@ -9,9 +9,11 @@ fn size_and_verdict(colours: Int, length: Int) -> (Int, Verdict) {
 
 // The sizes are the published maximums.
 test size_and_verdict {
+  3, 1 => (3, :every_family)
   5, 1 => (5, :every_family)
   4, 2 => (5, :exhausted)
   6, 2 => (12, :exhausted)
+  3, 3 => (8, :every_family)
   4, 3 => (20, :every_family)
   2, 4 => (3, :every_family)
   3, 4 => (18, :every_family)

@@ -3,8 +3,8 @@
 // away and backtracks briefly to rebuild it. That finds far larger codes, but proves nothing.
 import random
 import ./backtrack { Budget }
-import ./board { Board, Puzzle }
-import ./families { WordId }
+import ./board { Board }
+import ./grid { Candidate, Grid, candidate }
 
 // These were tuned on 4 to 12 rows. A quarter of a code is enough to strike out most of what
 // clashed with it, so the rebuilt code is much like the old one.
@@ -12,28 +12,29 @@ const kept_fraction = 4
 const spare_choices = 50
 const chance_of_step_down = 0.25
 
-pub type Walker {
-  pub readonly best: List<WordId>,
-  current: List<WordId>,
-  board: Board,
+pub type Walker<w> {
+  pub readonly best: List<Candidate>,
+  current: List<Candidate>,
+  board: Board<w>,
   rng: random.Rng,
 }
 
-pub fn Walker.new(puzzle: Puzzle, start: [WordId], seed: Int) -> Walker {
-  Walker { best: start, current: start, board: Board.new(puzzle), rng: random.new(seed) }
+pub fn Walker.new(grid: Grid<w>, start: [Candidate], seed: Int) -> Walker<w> {
+  Walker { best: start, current: start, board: Board.new(grid), rng: random.new(seed) }
 }
 
 // Rebuilds the code once, around a random word. This uses at least one choice.
-pub fn Walker.step(edit self, puzzle: Puzzle, edit budget: Budget) {
+pub fn Walker.step(edit self, grid: Grid<w>, edit budget: Budget) {
   require budget > 0
 
-  while not @board.chosen.is_empty() { _ = @board.undo(puzzle) }
-  newcomer = @rng.choice(puzzle.families.candidates()) else panic("two colours make a family")
-  backtrack.choose_greedily(edit @board, puzzle, [newcomer], edit budget)
+  @board.clear(grid)
+  pick = @rng.below(grid.family_count * grid.length)
+  newcomer = candidate(pick / grid.length, pick % grid.length)
+  backtrack.choose_greedily(edit @board, grid, [newcomer], edit budget)
   @rng.shuffle(edit @current)
   backtrack.choose_greedily(
     edit @board,
-    puzzle,
+    grid,
     @current[..@current.size / kept_fraction],
     edit budget,
   )
@@ -42,10 +43,9 @@ pub fn Walker.step(edit self, puzzle: Puzzle, edit budget: Budget) {
   var to_beat = @current.size - 1
   while @rng.chance(chance_of_step_down) { to_beat -= 1 }
 
-  fixed = @board.chosen.size
-  var share: Budget = min(budget, @board.open_families().size + spare_choices)
+  var share: Budget = min(budget, @board.open_count + spare_choices)
   budget -= share
-  while backtrack.advance(edit @board, puzzle, fixed, to_beat, edit share) is :better {
+  while backtrack.advance(edit @board, grid, to_beat, edit share) is :better {
     @current = @board.chosen
     to_beat = @current.size
   }

@@ -1,0 +1,209 @@
+// The words of an even length, laid out so that a search can test 64 of them at once.
+//
+// A word has a front half and a back half. The grid has a line of bits for each front, with a bit
+// for each back, and then the same again the other way round. Cutting a word gives two pieces, a
+// head and a tail. All the words that have a piece of half their rows or more are on one line.
+//
+// Everything here is generic in `w`, the number of u64s in a line.
+import ./families { Families, FamilyId, WordId }
+
+// Half a word's colours, as a number.
+pub type Half = u16
+
+// A word that's in a family, as the family's number times 32 plus the word's rotation.
+pub type Candidate = u32
+
+// A bit of the grid, as its line times 64w plus its place in the line. Each word has two.
+pub type Cell = u32
+
+pub type End = head | tail
+
+// The rows at one end of a word. Its *mirror* has the same colours at the other end of a word, and
+// its *partner* is the rest of the word.
+pub data Piece { word: Candidate, end: End, rows: Int }
+
+// The tables that never change, which all boards share.
+pub type Grid<w> {
+  pub readonly length: Int,
+  pub readonly middle: Int,
+  pub readonly half_count: Int,
+  pub readonly family_count: Int,
+  pub readonly powers: List<u32>,
+  // Every candidate's two cells are set.
+  pub readonly full: List<[u64; w]>,
+  candidates: List<Candidate>,
+  // For each family, the front of each rotation, going two and a half times around.
+  fronts: List<Half>,
+  // These are by end, rows and half, for each piece that's no longer than a half.
+  alike: List<[u64; w]>,
+  first_alike: List<Half>,
+  echoes: List<Cell>,
+}
+
+pub inline fn candidate(family: Int, rotation: Int) -> Candidate { u32(family * 32 + rotation) }
+
+pub inline fn family_of(word: Candidate) -> FamilyId { word >> 5 }
+
+pub inline fn rotation_of(word: Candidate) -> Int { Int(word & 31) }
+
+pub inline fn End.other(self) -> End {
+  if self is :head { :tail } else { :head }
+}
+
+pub inline fn has_bit<w>(line: [u64; w], at: Half) -> Bool {
+  line[Int(at) / 64] >> (Int(at) % 64) & 1 != 0
+}
+
+pub fn Grid.new(families: Families) -> Grid<w> {
+  require families.length % 2 == 0, families.powers[families.length / 2] <= 64 * w
+
+  middle = families.length / 2
+  half_count = Int(families.powers[middle])
+  var grid = Grid<w> {
+    length: families.length,
+    middle,
+    half_count,
+    family_count: families.count(),
+    powers: families.powers,
+    full: List.filled(64 * w + half_count, [u64(0); w]),
+    candidates: List.filled((64 * w + half_count) * 64 * w, u32(0)),
+    fronts: [],
+    alike: [],
+    first_alike: [],
+    echoes: [],
+  }
+
+  for family in 0..families.count() { grid.add_family(family, families.words_in(FamilyId(family))) }
+  for end in End.all {
+    for rows in 0..=middle { grid.add_pieces(end, rows) }
+  }
+
+  grid
+}
+
+fn Grid.add_family(edit self, family: Int, words: [WordId]) {
+  for rotation, word in words {
+    cell = @cell_of_id(word)
+    for at in [cell, @twin(cell)] {
+      @full[Int(at) / (64 * w)][Int(at) / 64 % w] |= u64(1) << (Int(at) % 64)
+      @candidates[at] = candidate(family, rotation)
+    }
+  }
+
+  for at in 0..5 * @middle { @fronts.push(Half(Int(words[at % @length]) / @half_count)) }
+}
+
+fn Grid.add_pieces(edit self, end: End, rows: Int) {
+  (piece_count, rest_count) = (Int(@powers[rows]), Int(@powers[@middle - rows]))
+  (piece_step, rest_step) = if end is :head { (rest_count, 1) } else { (1, piece_count) }
+  start = @alike.size
+  for half in 0..@half_count {
+    piece = half / piece_step % piece_count
+    first = piece * piece_step
+    var line = [u64(0); w]
+    if half == first {
+      for rest in 0..rest_count {
+        other = first + rest * rest_step
+        line[other / 64] |= u64(1) << (other % 64)
+      }
+    } else {
+      line = @alike[start + first]
+    }
+
+    @alike.push(line)
+    @first_alike.push(Half(first))
+    @echoes.push(if rows == 0 { 0 } else { @cell_of_id(@repeated(u32(piece), end, rows)) })
+  }
+}
+
+// Fills a word with copies of a piece, starting from the piece's own end.
+fn Grid.repeated(self, piece: u32, end: End, rows: Int) -> WordId {
+  var copies: u32 = 0
+  for _ in 0..@length / rows { copies = copies * @powers[rows] + piece }
+  left_over = @length % rows
+  match end {
+    :head => copies * @powers[left_over] + piece / @powers[rows - left_over]
+    :tail => (piece % @powers[left_over]) * @powers[@length - left_over] + copies
+  }
+}
+
+fn Grid.cell_of_id(self, word: WordId) -> Cell {
+  Cell(Int(word) / @half_count * 64 * w + Int(word) % @half_count)
+}
+
+pub fn Grid.candidate_of(self, word: WordId) -> Candidate { @candidates[@cell_of_id(word)] }
+
+pub fn Grid.id_of(self, word: Candidate) -> WordId {
+  WordId(Int(@near(word, :head)) * @half_count + @near(word, :tail))
+}
+
+// The cell has to be a candidate's.
+pub inline fn Grid.candidate_at(self, cell: Cell) -> Candidate { @candidates[cell] }
+
+// The fronts of a word's rotations, starting with its own. The one at `middle` is its back.
+pub inline fn Grid.fronts_from(self, word: Candidate) -> [Half] {
+  start = Int(family_of(word)) * 5 * @middle + rotation_of(word)
+  @fronts[start..start + 3 * @middle]
+}
+
+// The half that's at this end of the word.
+pub inline fn Grid.near(self, word: Candidate, end: End) -> Half {
+  @fronts[Int(family_of(word)) * 5 * @middle + rotation_of(word) + Int(end) * @middle]
+}
+
+// The line of the words that have this half at this end.
+pub inline fn Grid.line_of(self, end: End, half: Half) -> Int { Int(end) * 64 * w + half }
+
+// The word's cell in the line of its front. These are in the same order as the words' ids.
+pub inline fn Grid.cell_of(self, word: Candidate) -> Cell {
+  u32(@near(word, :head)) * u32(64 * w) + @near(word, :tail)
+}
+
+// The same word's other cell.
+pub inline fn Grid.twin(self, cell: Cell) -> Cell {
+  span = u32(64 * w)
+  (cell % span) * span + cell / span % span + (~cell & (span * span))
+}
+
+inline fn Grid.piece_index(self, end: End, rows: Int, half: Half) -> Int {
+  (Int(end) * (@middle + 1) + rows) * @half_count + half
+}
+
+// The halves that have the same rows at this end as this one.
+pub inline fn Grid.halves_like(self, end: End, rows: Int, half: Half) -> [u64; w] {
+  @alike[@piece_index(end, rows, half)]
+}
+
+pub inline fn Grid.first_half_like(self, end: End, rows: Int, half: Half) -> Half {
+  @first_alike[@piece_index(end, rows, half)]
+}
+
+// The one word with this piece whose partner is mirrored in the word itself. It's made by repeating
+// the piece, as 0100 is from the head 010.
+pub inline fn Grid.short_echo(self, piece: Piece) -> Cell {
+  @echoes[@piece_index(piece.end, piece.rows, @near(piece.word, piece.end))]
+}
+
+pub inline fn Grid.partner(self, piece: Piece) -> Piece {
+  Piece { word: piece.word, end: piece.end.other(), rows: @length - piece.rows }
+}
+
+// Rotating a word moves its head to its end.
+pub inline fn Grid.mirror(self, piece: Piece) -> Piece {
+  turn = if piece.end is :head { piece.rows } else { @length - piece.rows }
+  rotation = rotation_of(piece.word) + turn
+  Piece {
+    word: candidate(family_of(piece.word), rotation - Int(rotation >= @length) * @length),
+    end: piece.end.other(),
+    rows: piece.rows,
+  }
+}
+
+// The line of the words that have a piece of at least half their rows, and their bits in it.
+pub inline fn Grid.words_with(self, piece: Piece) -> (Int, [u64; w]) {
+  far = @near(piece.word, piece.end.other())
+  (
+    @line_of(piece.end, @near(piece.word, piece.end)),
+    @halves_like(piece.end, piece.rows - @middle, far),
+  )
+}
