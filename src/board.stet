@@ -8,66 +8,97 @@
 // is hidden. So once a chosen word has one piece exposed, the other is *shielded*, by striking out
 // every word that would expose it.
 //
+// A choice works in two passes, so that it has few branches to mispredict. The first finds the
+// words to strike, a u64 at a time. The second takes them out of their families.
+//
 // The order of the strikes decides the order in which families close, and so which word is tried
 // next. It has to stay as it is in src/reference, or the same command would give another key.
+import hint
 import masks
+import masks
+import cpu/simd
 import cpu/simd512
 import ./families { FamilyId }
 import ./grid {
-  Candidate, Cell, End, Grid, Half, Piece, candidate, family_of, has_bit, rotation_of,
+  Candidate, End, Grid, Half, Piece, Rows, candidate, family_of, most_middle, rotation_of,
 }
 
 // Any family is a correct one to try next, so a large board doesn't look through them all.
 const families_compared = 256
+const families_at_once = 16
 
 type Mark = exposed | shielded
 
+// Some bits of one u64 of a table.
+data Bits { at: u32, bits: u64 }
+
+// A family's live words before a strike.
+data Strike { family: FamilyId, rotations: u32 }
+
 // How things stood before a choice.
-data Checkpoint { struck: u32, marked: u32, open_count: u32 }
-data OldMarks<w> { at: Int, halves: [u64; w] }
+data Checkpoint {
+  found: u32,
+  struck: u32,
+  marked: u32,
+  open_count: u32,
+  rotations: u32,
+  halves: u32,
+}
 
 pub type Board<w> {
   pub readonly chosen: List<Candidate>,
-  live: List<[u64; w]>,
-  in_code: List<[u64; w]>,
 
-  // For each mark, end and length up to a half, the halves whose piece has that mark.
-  marks: List<[u64; w]>,
+  // For each family, a bit for each rotation that's live.
+  rotations: List<u32>,
+
+  // The open families, which have a live word, come first in `order`. One that closes is swapped to
+  // just past them, so restoring the count reopens it. `places` says where each family is.
+  order: List<FamilyId>,
+  places: List<u32>,
+  pub readonly open_count: u32,
+
+  // The grid's cells, and then the lines of marks. A live word has both of its cells set. A strike
+  // only clears the cell that it was found by, and finding the word again does no harm.
+  lines: [u64; (128 * w + 4 * most_middle + 4) * w],
+  in_code: [u64; 128 * w * w],
 
   // The exposed pieces that are longer than a half. Few choices need these, so only the first
   // `long_marked` chosen words have been entered.
-  long_marks: List<[u64; w]>,
-  long_marked: Int,
+  long_marks: List<u64>,
+  long_marked: Size,
 
-  // The open families, which have a live word, come first in `order`. One that closes is swapped to
-  // just past them, so restoring the count reopens it. `places` says where each family is, and
-  // `rotations` has a bit for each live word of the family in each place.
-  order: List<FamilyId>,
-  places: List<u32>,
-  rotations: List<u32>,
-  pub readonly open_count: Int,
-
-  // The trail.
-  struck: List<Cell>,
-  marked: List<OldMarks<w>>,
+  // The trail. `found` and `struck` are longer than their counts, so that an item can be written
+  // before it's known to be needed.
+  found: List<Bits>,
+  found_count: Size,
+  struck: List<Strike>,
+  struck_count: Size,
+  marked: List<Bits>,
   checkpoints: List<Checkpoint>,
+
+  // The families that the latest choice closed.
+  closed: List<FamilyId>,
 }
 
 pub fn Board.new(grid: Grid<w>) -> Board<w> {
+  count = grid.family_count
   var board = Board<w> {
     chosen: [],
-    live: grid.full,
-    in_code: grid.full,
-    marks: List.filled(4 * (grid.middle + 1), [u64(0); w]),
-    long_marks: List.filled(2 * (grid.middle - 1) * grid.half_count, [u64(0); w]),
-    long_marked: 0,
-    order: List.filled_by(grid.family_count, family => FamilyId(family)),
-    places: List.filled_by(grid.family_count, place => u32(place)),
-    rotations: List.filled(grid.family_count + 32, u32(0)),
+    rotations: List.filled(count, u32(0)),
+    order: List.filled_by(count + families_at_once, place => FamilyId(place % count)),
+    places: List.filled_by(count, family => u32(family)),
     open_count: 0,
+    lines: [0; (128 * w + 4 * most_middle + 4) * w],
+    in_code: [0; 128 * w * w],
+    long_marks: List.filled(2 * (grid.middle - 1) * grid.half_count * w, u64(0)),
+    long_marked: 0,
+    found: [],
+    found_count: 0,
     struck: [],
+    struck_count: 0,
     marked: [],
     checkpoints: [],
+    closed: List.filled(count + 1, u32(0)),
   }
 
   board.clear(grid)
@@ -77,27 +108,67 @@ pub fn Board.new(grid: Grid<w>) -> Board<w> {
 // Takes back every choice. The families stay in the order that they're in.
 pub fn Board.clear(edit self, grid: Grid<w>) {
   @chosen.clear()
-  @live.copy_from(grid.full)
-  @in_code.fill([u64(0); w])
-  @marks.fill([u64(0); w])
-  @long_marks.fill([u64(0); w])
+  @rotations.fill((u32(1) << grid.length) - 1)
+  @open_count = u32(grid.family_count)
+  @lines[..128 * w * w].copy_from(grid.full)
+  @lines[128 * w * w..].fill(0)
+  @in_code.fill(0)
+  @long_marks.fill(0)
   @long_marked = 0
-  @rotations[..grid.family_count].fill((u32(1) << grid.length) - 1)
-  @open_count = grid.family_count
   @settle()
 }
 
 // Makes the choices so far final.
 pub inline fn Board.settle(edit self) {
-  @struck.clear()
+  (@found_count, @struck_count) = (0, 0)
   @marked.clear()
   @checkpoints.clear()
+}
+
+// Clears both cells of each word that has lost one, so that later choices don't find it again.
+pub simd fn Board.tidy(edit self, grid: Grid<w>) {
+  require not @can_undo()
+
+  simd512.enable()
+  blocks = grid.half_count.ceil_div(64)
+  var block = [u64(0); 64]
+  for front in 0..blocks {
+    for back in 0..blocks {
+      (by_front, by_back) = (64 * front * w + back, 64 * (w + back) * w + front)
+      for k in 0..64 { block[k] = @lines[by_back + k * w] }
+      transpose(edit block)
+      for k in 0..64 { block[k] &= @lines[by_front + k * w] }
+      for k in 0..64 { @lines[by_front + k * w] = block[k] }
+      transpose(edit block)
+      for k in 0..64 { @lines[by_back + k * w] = block[k] }
+    }
+  }
+}
+
+inline fn transpose(edit block: [u64; 64]) {
+  swap_corners<32>(edit block, 0x0000_0000_ffff_ffff)
+  swap_corners<16>(edit block, 0x0000_ffff_0000_ffff)
+  swap_corners<8>(edit block, 0x00ff_00ff_00ff_00ff)
+  swap_corners<4>(edit block, 0x0f0f_0f0f_0f0f_0f0f)
+  swap_corners<2>(edit block, 0x3333_3333_3333_3333)
+  swap_corners<1>(edit block, 0x5555_5555_5555_5555)
+}
+
+// Swaps the two corners that are off the diagonal, in each square whose side is 2n.
+inline fn swap_corners<n>(edit block: [u64; 64], low: u64) {
+  for top in 0..64 by 2 * n {
+    for k in top..top + n {
+      change = ((block[k] >> n) ^ block[k + n]) & low
+      block[k] ^= change <<% n
+      block[k + n] ^= change
+    }
+  }
 }
 
 pub inline fn Board.can_undo(self) -> Bool { not @checkpoints.is_empty() }
 
 pub inline fn Board.is_live(self, word: Candidate) -> Bool {
-  @rotations[@places[family_of(word)]] >> rotation_of(word) & 1 != 0
+  (@rotations[family_of(word)] >> rotation_of(word)) & 1 != 0
 }
 
 // No code that's built from here can have more words than this.
@@ -105,52 +176,55 @@ pub inline fn Board.ceiling(self) -> Int { @chosen.size + @open_count }
 
 // The first live word of the first family with the fewest, since that has the fewest branches.
 pub inline fn Board.tightest(self) -> Candidate {
-  require @open_count > 0
-
-  place = @tightest_place()
-  candidate(@order[place], @rotations[place].trailing_zeros())
+  family = @order[@tightest_place()]
+  candidate(family, @rotations[family].trailing_zeros())
 }
 
 inline fn Board.tightest_place(self) -> Int {
-  simd512.enable()
-  count = min(@open_count, families_compared)
-  for start in 0..count by 32 {
-    block = @rotations[start..start + 32]
-    at_most_one = masks.bitmask_x32(k => block[k] & (block[k] -% 1) == 0)
+  simd.enable_gathers()
+  count = min(Int(@open_count), families_compared)
+  for start in 0..count by families_at_once {
+    families = @order[start..start + families_at_once]
+    var live = [u32(0); families_at_once]
+    for k in 0..families_at_once { live[k] = @rotations[families[k]] }
+    at_most_one = masks.bitmask_x16(k => live[k] & (live[k] -% 1) == 0)
     if at_most_one == 0 { continue }
     place = start + at_most_one.trailing_zeros()
     if place < count { return place }
   }
 
   var least = u32.max_value()
-  for place, live in @rotations[..count] {
-    least = min(least, u32(live.count_ones() * families_compared + place))
+  for place, family in @order[..count] {
+    least = min(least, u32(@rotations[family].count_ones() * families_compared + place))
   }
 
   Int(least) % families_compared
 }
 
+// The word has to be live.
 pub inline fn Board.choose(edit self, grid: Grid<w>, word: Candidate) {
+  fronts = grid.fronts_from(word)
+  (front, back) = (fronts[0], fronts[grid.middle])
+  family = family_of(word)
+  first_found = @found_count
   @checkpoints.push(Checkpoint {
-    struck: u32(@struck.size),
+    found: u32(@found_count),
+    struck: u32(@struck_count),
     marked: u32(@marked.size),
-    open_count: u32(@open_count),
+    open_count: @open_count,
+    rotations: @rotations[family],
+    halves: 0,
   })
 
-  family = family_of(word)
-  var others = @rotations[@places[family]] ^ (u32(1) << rotation_of(word))
-  cell = grid.cell_of(word)
-  @strike(grid, cell)
-  while others != 0 {
-    @strike(grid, grid.cell_of(candidate(family, others.trailing_zeros())))
-    others &= others - 1
-  }
+  @rotations[family] = 0
+  @close(family)
+  @flip_in_code(front, back)
 
-  flip(edit @in_code, grid, cell)
-  fronts = grid.fronts_from(word)
-  for cut in 1..grid.middle { @cut_quickly(grid, word, fronts, :head, cut) }
-  @cut(grid, word, grid.middle)
-  for cut in grid.middle + 1..grid.length { @cut_quickly(grid, word, fronts, :tail, cut) }
+  @make_room(0)
+  for rows in 1..grid.middle { @cut_unevenly(grid, word, fronts, :head, rows) }
+  @cut_in_half(grid, word, front, back)
+  for rows in reverse 1..grid.middle { @cut_unevenly(grid, word, fronts, :tail, rows) }
+  if @found_count > first_found { @strike_found(grid, first_found) }
   @chosen.push(word)
 }
 
@@ -158,116 +232,222 @@ pub inline fn Board.choose(edit self, grid: Grid<w>, word: Candidate) {
 pub inline fn Board.reject(edit self, grid: Grid<w>) {
   checkpoint = @checkpoints.pop() else panic("there's no choice to undo")
   word = @chosen.pop() else panic("each checkpoint has a word")
-  for cell in @struck[checkpoint.struck + 1..] {
-    flip(edit @live, grid, cell)
-    revived = grid.candidate_at(cell)
-    @rotations[@places[family_of(revived)]] |= u32(1) << rotation_of(revived)
+  for found in @found[checkpoint.found..@found_count] { @lines[found.at] |= found.bits }
+  for strike in reverse @struck[checkpoint.struck..@struck_count] {
+    @rotations[strike.family] = strike.rotations
   }
 
-  for old_marks in reverse @marked[checkpoint.marked..] { @marks[old_marks.at] = old_marks.halves }
-  flip(edit @in_code, grid, @struck[checkpoint.struck])
-  @struck.truncate(checkpoint.struck + 1)
+  for marked in @marked[checkpoint.marked..] { @lines[marked.at] ^= marked.bits }
   @marked.truncate(checkpoint.marked)
+  (front, back) = (grid.near(word, :head), grid.near(word, :tail))
+  @flip_in_code(front, back)
+  @flip_half_marks(front, back, checkpoint.halves)
 
   // The word's family closed first, so it's the last of those that reopen.
-  @open_count = checkpoint.open_count - Int(@rotations[checkpoint.open_count - 1] == 0)
+  others = checkpoint.rotations ^ (u32(1) << rotation_of(word))
+  @rotations[family_of(word)] = others
+  @open_count = checkpoint.open_count - u32(others == 0)
+  @found_count = checkpoint.found
+  @struck[checkpoint.struck] = Strike { family: family_of(word), rotations: checkpoint.rotations }
+  @struck_count = checkpoint.struck + 1
   if @long_marked > @chosen.size {
     @long_marked = @chosen.size
     @unmark_long(grid, word)
   }
 }
 
-inline fn flip<w>(edit lines: [[u64; w]], grid: Grid<w>, cell: Cell) {
-  twin = grid.twin(cell)
-  lines[Int(cell) / (64 * w)][Int(cell) / 64 % w] ^= u64(1) << (Int(cell) % 64)
-  lines[Int(twin) / (64 * w)][Int(twin) / 64 % w] ^= u64(1) << (Int(twin) % 64)
-}
-
-inline fn is_set<w>(lines: [[u64; w]], cell: Cell) -> Bool {
-  lines[Int(cell) / (64 * w)][Int(cell) / 64 % w] >> (Int(cell) % 64) & 1 != 0
-}
-
-// The cell has to be live.
-inline fn Board.strike(edit self, grid: Grid<w>, cell: Cell) {
-  flip(edit @live, grid, cell)
-  @struck.push(cell)
-  word = grid.candidate_at(cell)
-  place = @places[family_of(word)]
-  left = @rotations[place] ^ (u32(1) << rotation_of(word))
-  @rotations[place] = left
-  if left != 0 { return }
-
+inline fn Board.close(edit self, family: FamilyId) {
   @open_count -= 1
-  last = @order[@open_count]
+  (place, last) = (@places[family], @order[@open_count])
   @order[place] = last
   @places[last] = place
-  @rotations[place] = @rotations[@open_count]
-  @order[@open_count] = family_of(word)
-  @places[family_of(word)] = u32(@open_count)
-  @rotations[@open_count] = 0
+  @order[@open_count] = family
+  @places[family] = @open_count
 }
 
-// Calls visit with the cell of each bit that's set in one u64 of a line.
-inline fn each_cell<w>(_grid: Grid<w>, line: Int, k: Int, bits: u64, visit: fn(Cell)) {
-  var left = bits
-  while left != 0 {
-    visit(Cell((line * w + k) * 64 + left.trailing_zeros()))
-    left &= left - 1
+// The second pass. It goes from one u64 to the next without a branch.
+inline fn Board.strike_found(edit self, grid: Grid<w>, first: Size) {
+  room = @struck_count + 64 * (@found_count - first) + 1
+  if @struck.size < room { @struck.grow_to(room, Strike { family: 0, rotations: 0 }) }
+  @found[@found_count].bits = 0
+  (struck_count, closed_count) = strike_all(
+    @found[first..],
+    grid.candidates,
+    edit @rotations,
+    edit @struck[@struck_count..],
+    edit @closed,
+  )
+
+  @struck_count += struck_count
+  for index in 0..closed_count { @close(@closed[index]) }
+}
+
+simd fn strike_all(
+  found: [Bits],
+  candidates: [Candidate],
+  edit rotations: [u32],
+  edit struck: [Strike],
+  edit closed: [FamilyId],
+) -> (Size, Size) {
+  hint.no_inline()
+  var index: Size = 0, left = found[0].bits, closed_count: Size = 0
+  for count, edit strike in struck {
+    word = candidates[Int(found[index].at) * 64 + left.trailing_zeros()]
+    (family, bit) = (family_of(word), u32(1) << rotation_of(word))
+    before = rotations[family]
+    rotations[family] = before & ~bit
+    strike = Strike { family, rotations: before }
+    closed[closed_count] = family
+    closed_count += Int(before == bit)
+
+    next = found[index + 1].bits
+    left &= left -% 1
+    index += Int(left == 0)
+    left = if left == 0 { next } else { left }
+    if left == 0 { return (count + 1, closed_count) }
   }
+
+  panic("there's room for every bit")
 }
 
-inline fn Board.strike_line(edit self, grid: Grid<w>, line: Int, words: [u64; w]) {
+// Leaves room for this many more u64s, and then for all that a choice's quick cuts can find.
+inline fn Board.make_room(edit self, extra: Size) {
+  room = @found_count + extra + 8 * most_middle * w
+  if @found.size < room { @found.grow_to(room, Bits { at: 0, bits: 0 }) }
+  if @struck.size <= @struck_count { @struck.push(Strike { family: 0, rotations: 0 }) }
+}
+
+// Notes any of these words that may be live in one u64 of the grid.
+inline fn Board.find(edit self, at: Int, words: u64) {
+  bits = @lines[at] & words
+  @lines[at] ^= bits
+  @found[@found_count] = Bits { at: u32(at), bits }
+  @found_count += Int(bits != 0)
+}
+
+inline fn bit_of(half: Half) -> u64 { u64(1) << (Int(half) % 64) }
+
+// Where a line's u64s start.
+inline fn Board.line(self, end: End, half: Half) -> Int { (Int(end) * 64 * w + half) * w }
+
+// For pieces of up to half a word, this line has the halves whose piece has the mark. Nothing needs
+// to know which halves are shielded, so that line has the halves whose words have all been struck.
+inline fn Board.marks(self, mark: Mark, end: End, rows: Rows) -> Int {
+  (128 * w + rows * 4 + Int(mark) * 2 + Int(end)) * w
+}
+
+// The marks of a whole half are kept as if it had no rows, so that they're in a fixed place.
+inline fn Board.exposed_halves(self, end: End) -> Int { @marks(:exposed, end, 0) }
+
+inline fn Board.banned_halves(self, end: End) -> Int { @marks(:shielded, end, 0) }
+
+inline fn Board.within(self, half: Half) -> Int { Int(half) / 64 % w }
+
+// This is 1 or 0.
+inline fn Board.bit_in(self, line: Int, half: Half) -> u64 {
+  (@lines[line + @within(half)] >> (Int(half) % 64)) & 1
+}
+
+inline fn Board.flip_in_code(edit self, front: Half, back: Half) {
+  @in_code[@line(:head, front) + @within(back)] ^= bit_of(back)
+  @in_code[@line(:tail, back) + @within(front)] ^= bit_of(front)
+}
+
+inline fn Board.flip_half_marks(edit self, front: Half, back: Half, flips: u32) {
+  (front_at, back_at) = (@within(front), @within(back))
+  (front_bit, back_bit) = (Int(front) % 64, Int(back) % 64)
+  @lines[@exposed_halves(:tail) + front_at] ^= u64(flips & 1) <<% front_bit
+  @lines[@exposed_halves(:head) + back_at] ^= u64((flips >> 1) & 1) <<% back_bit
+  @lines[@banned_halves(:tail) + front_at] ^= u64((flips >> 2) & 1) <<% front_bit
+  @lines[@banned_halves(:head) + back_at] ^= u64(flips >> 3) <<% back_bit
+}
+
+inline fn Board.cut_in_half(edit self, grid: Grid<w>, word: Candidate, front: Half, back: Half) {
+  is_head_exposed = @bit_in(@exposed_halves(:head), front)
+  is_tail_exposed = @bit_in(@exposed_halves(:tail), back)
+  is_new_tail = @bit_in(@exposed_halves(:tail), front) ^ 1
+  is_new_head = @bit_in(@exposed_halves(:head), back) ^ 1
+
+  // A chosen word that has one of the newly exposed halves needs its other half shielded.
+  (tails, heads) = (@line(:tail, front), @line(:head, back))
+  var sharers: u64 = 0
   for k in 0..w {
-    each_cell(grid, line, k, @live[line][k] & words[k], cell => @strike(grid, cell))
+    sharers |= (@in_code[tails + k] & (0 -% is_new_tail))
+      | (@in_code[heads + k] & (0 -% is_new_head))
+  }
+
+  if sharers != 0 { return @cut(grid, word, grid.middle) }
+
+  // Shielding comes first, and otherwise the tails do.
+  head_first = Int(is_head_exposed)
+  @find_half(tails + head_first * (heads - tails), head_first, is_head_exposed | is_tail_exposed)
+  @find_half(heads + head_first * (tails - heads), 1 - head_first, 0)
+  flips = u32(
+    is_new_tail
+      | (is_new_head << 1)
+      | ((is_tail_exposed & ~@bit_in(@banned_halves(:tail), front)) << 2)
+      | ((is_head_exposed & ~@bit_in(@banned_halves(:head), back)) << 3)
+  )
+
+  @flip_half_marks(front, back, flips)
+  @checkpoints[@checkpoints.size - 1].halves = flips
+}
+
+// `far_end` is the number of the end that the line's bits are for.
+inline fn Board.find_half(edit self, line: Int, far_end: Int, is_shield: u64) {
+  (exposed, banned) = (@exposed_halves(:head) + far_end * w, @banned_halves(:head) + far_end * w)
+  for k in 0..w {
+    @find(line + k, (@lines[exposed + k] | (0 -% is_shield)) & ~@lines[banned + k])
   }
 }
 
-inline fn mark_index(mark: Mark, end: End, rows: Int) -> Int { rows * 4 + Int(mark) * 2 + Int(end) }
-
-// Most cuts have a short piece whose marks are already set, and only strike words out of one line.
-// `end` is the end of the word that has the short piece.
-inline fn Board.cut_quickly(
+// Most uneven cuts have a short piece whose marks are already set, and only strike words out of one
+// line. The short piece has these rows, and is at this end of the word.
+inline fn Board.cut_unevenly(
   edit self,
   grid: Grid<w>,
   word: Candidate,
   fronts: [Half],
   end: End,
-  cut: Int,
+  rows: Rows,
 ) {
-  middle = grid.middle
-  (rows, own, near, far, echo_half) = match end {
-    :head => (cut, fronts[0], fronts[cut], fronts[cut + middle], fronts[2 * cut + middle])
-    :tail => (
-      2 * middle - cut,
-      fronts[middle],
-      fronts[cut - middle],
-      fronts[cut],
-      fronts[2 * (cut - middle)],
-    )
+  (middle, other) = (grid.middle, end.other())
+  (own, near, far) = match end {
+    :head => (fronts[0], fronts[rows], fronts[middle + rows])
+    :tail => (fronts[middle], fronts[middle - rows], fronts[2 * middle - rows])
   }
 
-  line = grid.line_of(end, near)
+  line = @line(end, near)
   words = grid.halves_like(end, middle - rows, far)
-  echo = grid.halves_like(end.other(), rows, echo_half)
-  partner_exposed = @marks[mark_index(:exposed, end.other(), rows)]
-  partner_shielded = @marks[mark_index(:shielded, end.other(), rows)]
-  if_exposed = 0 -% u64(has_bit(@marks[mark_index(:exposed, end, rows)], own))
-  unless_shielded = u64(has_bit(@marks[mark_index(:shielded, end, rows)], own)) -% 1
-
-  var hits = [u64(0); w], any_hits: u64 = 0, unusual = u64(not has_bit(partner_exposed, far))
-  for k in 0..w {
-    live = @live[line][k] & words[k]
-    hits[k] = live & (partner_exposed[k] | if_exposed)
-    any_hits |= hits[k]
-    unusual |= live & echo[k] & ~if_exposed
-    unusual |= @in_code[line][k] & words[k] & (~partner_shielded[k] | unless_shielded)
+  banned = @banned_halves(other)
+  is_exposed = @bit_in(@marks(:exposed, end, rows), own)
+  is_mirror_exposed = @bit_in(@marks(:exposed, other, rows), far)
+  if is_exposed & is_mirror_exposed != 0 {
+    for k in 0..w { @find(line + k, words[k] & ~@lines[banned + k]) }
+    return
   }
 
-  if unusual != 0 { @cut(grid, word, cut) } else if any_hits != 0 { @strike_line(grid, line, hits) }
+  unless_shielded = @bit_in(@marks(:shielded, end, rows), own) -% 1
+  var unusual = is_mirror_exposed ^ 1
+  for k in 0..w {
+    unshielded = ~@lines[@marks(:shielded, other, rows) + k] | unless_shielded
+    unusual |= @in_code[line + k] & words[k] & unshielded
+  }
+
+  if unusual != 0 {
+    return @cut(grid, word, if end is :head { rows } else { 2 * middle - rows })
+  }
+
+  repeat = fronts[if end is :head { middle + 2 * rows } else { 2 * (middle - rows) }]
+  echo = grid.halves_like(other, rows, repeat)
+  for k in 0..w { @find(line + k, words[k] & echo[k]) }
+  for k in 0..w {
+    @find(line + k, words[k] & @lines[@marks(:exposed, other, rows) + k] & ~@lines[banned + k])
+  }
 }
 
-// Deals with the head and the tail from one way of cutting the word that's being chosen.
-simd fn Board.cut(edit self, grid: Grid<w>, word: Candidate, rows: Int) {
+// Deals with the head and the tail from any way of cutting the word that's being chosen.
+simd fn Board.cut(edit self, grid: Grid<w>, word: Candidate, rows: Rows) {
   simd512.enable()
   head = Piece { word, end: :head, rows }
   tail = grid.partner(head)
@@ -275,136 +455,190 @@ simd fn Board.cut(edit self, grid: Grid<w>, word: Candidate, rows: Int) {
   if @is_exposed(grid, tail, word) { @shield(grid, head) }
   @expose(grid, grid.mirror(head), word)
   @expose(grid, grid.mirror(tail), word)
+  @make_room(0)
 }
 
 // A long piece only counts if a word other than the newest one exposes it.
 inline fn Board.is_exposed(self, grid: Grid<w>, piece: Piece, newest: Candidate) -> Bool {
   if piece.rows <= grid.middle { return @has_mark(grid, :exposed, piece) }
-  (line, words) = grid.words_with(grid.mirror(piece))
+  mirror = grid.mirror(piece)
+  (line, words) = @words_with(grid, mirror)
   var count = 0
-  for k in 0..w { count += (@in_code[line][k] & words[k]).count_ones() }
+  for k in 0..w { count += (@in_code[line + k] & words[k]).count_ones() }
+  far = grid.near(newest, piece.end)
   count > Int(
-    (line == grid.line_of(piece.end.other(), grid.near(newest, piece.end.other())))
-      & has_bit(words, grid.near(newest, piece.end))
+    (line == @line(mirror.end, grid.near(newest, mirror.end)))
+      & (words[@within(far)] & bit_of(far) != 0)
   )
 }
 
-inline fn Board.has_mark(self, grid: Grid<w>, mark: Mark, piece: Piece) -> Bool {
-  has_bit(@marks[mark_index(mark, piece.end, piece.rows)], grid.near(piece.word, piece.end))
+// The line of the words that have a piece of at least half their rows, and their bits in it.
+inline fn Board.words_with(self, grid: Grid<w>, piece: Piece) -> (Int, [u64]) {
+  from grid
+
+  far = grid.near(piece.word, piece.end.other())
+  (
+    @line(piece.end, grid.near(piece.word, piece.end)),
+    grid.halves_like(piece.end, piece.rows - grid.middle, far),
+  )
 }
 
-inline fn Board.add_mark(edit self, grid: Grid<w>, mark: Mark, piece: Piece) {
-  at = mark_index(mark, piece.end, piece.rows)
+inline fn Board.marks_for(self, grid: Grid<w>, mark: Mark, piece: Piece) -> Int {
+  @marks(mark, piece.end, if piece.rows == grid.middle { 0 } else { piece.rows })
+}
+
+inline fn Board.has_mark(self, grid: Grid<w>, mark: Mark, piece: Piece) -> Bool {
+  @bit_in(@marks_for(grid, mark, piece), grid.near(piece.word, piece.end)) != 0
+}
+
+// Adds the halves that have a piece to a line of marks.
+inline fn Board.add_halves(edit self, grid: Grid<w>, line: Int, piece: Piece) {
   halves = grid.halves_like(piece.end, piece.rows, grid.near(piece.word, piece.end))
-  @marked.push(OldMarks { at, halves: @marks[at] })
-  for k in 0..w { @marks[at][k] |= halves[k] }
+  for k in 0..w { @flip(line + k, halves[k] & ~@lines[line + k]) }
+}
+
+inline fn Board.flip(edit self, at: Int, bits: u64) {
+  if w > 2 and bits == 0 { return }
+  @lines[at] ^= bits
+  @marked.push(Bits { at: u32(at), bits })
 }
 
 inline fn Board.shield(edit self, grid: Grid<w>, piece: Piece) {
-  if piece.rows <= grid.middle {
-    if @has_mark(grid, :shielded, piece) { return }
-    @add_mark(grid, :shielded, piece)
+  banned = grid.mirror(piece)
+  if piece.rows < grid.middle {
+    if not @has_mark(grid, :shielded, piece) { @shield_short(grid, piece) }
+    return
   }
 
-  banned = grid.mirror(piece)
-  if piece.rows >= grid.middle {
-    (line, words) = grid.words_with(banned)
-    @strike_line(grid, line, words)
-  } else {
-    @strike_short(grid, banned)
+  @make_room(0)
+  (line, words) = @words_with(grid, banned)
+  for k in 0..w {
+    @find(line + k, words[k] & ~@lines[@banned_halves(piece.end) + k])
   }
+
+  if piece.rows == grid.middle { @add_halves(grid, @banned_halves(banned.end), banned) }
 }
 
-// The lines of the fronts that have a word with this short piece, and the backs that do.
-inline fn short_span<w>(grid: Grid<w>, piece: Piece) -> (Int, Int, [u64; w]) {
+// The fronts that have a word with this short piece, as the first and their number, and the backs.
+inline fn short_span<w>(grid: Grid<w>, piece: Piece) -> (Int, Int, [u64]) {
   near = grid.near(piece.word, piece.end)
   match piece.end {
     :head => (
       Int(grid.first_half_like(:head, piece.rows, near)),
       Int(grid.powers[grid.middle - piece.rows]),
-      [u64.max_value(); w],
+      grid.halves_like(:tail, 0, near),
     )
     :tail => (0, grid.half_count, grid.halves_like(:tail, piece.rows, near))
   }
 }
 
-simd fn Board.strike_short(edit self, grid: Grid<w>, piece: Piece) {
+simd fn Board.shield_short(edit self, grid: Grid<w>, piece: Piece) {
   simd512.enable()
-  (first, count, backs) = short_span(grid, piece)
-  for line in first..first + count { @strike_line(grid, line, backs) }
+  @add_halves(grid, @marks(:shielded, piece.end, piece.rows), piece)
+  banned = grid.mirror(piece)
+  (first, count, backs) = short_span(grid, banned)
+  @make_room(count * w)
+  var words = [u64(0); w]
+  for k in 0..w { words[k] = backs[k] & ~@lines[@banned_halves(:tail) + k] }
+  for front in first..first + count {
+    for k in 0..w { @find(front * w + k, words[k]) }
+  }
+
+  match banned.end {
+    :head => @add_halves(grid, @banned_halves(:head), banned)
+    :tail => {
+      first_back = grid.first_half_like(:tail, piece.rows, grid.near(banned.word, :tail))
+      for back in Int(first_back)..grid.half_count by Int(grid.powers[piece.rows]) {
+        line = @line(:tail, Half(back))
+        for k in 0..w { @flip(line + k, @lines[line + k]) }
+      }
+    }
+  }
 }
 
 inline fn Board.expose(edit self, grid: Grid<w>, piece: Piece, newest: Candidate) {
   if @is_exposed(grid, piece, newest) { return }
-  if piece.rows <= grid.middle { @add_mark(grid, :exposed, piece) }
+  if piece.rows <= grid.middle { @add_halves(grid, @marks_for(grid, :exposed, piece), piece) }
   if piece.rows < grid.middle { return @expose_short(grid, piece) }
 
   partner = grid.partner(piece)
-  (line, words) = grid.words_with(piece)
+  (line, words) = @words_with(grid, piece)
   if piece.rows > grid.middle {
     repeat = grid.mirror(Piece { ..piece, rows: partner.rows })
-    var echo = grid.halves_like(partner.end, partner.rows, grid.near(repeat.word, partner.end))
-    for k in 0..w { echo[k] &= words[k] }
-    @strike_line(grid, line, echo)
+    echo = grid.halves_like(partner.end, partner.rows, grid.near(repeat.word, partner.end))
+    for k in 0..w { @find(line + k, words[k] & echo[k]) }
   }
 
-  exposed = @marks[mark_index(:exposed, partner.end, partner.rows)]
-  @expose_line(grid, piece, line, words, exposed)
+  exposed = @marks_for(grid, :exposed, partner)
+  for k in 0..w {
+    @expose_words(
+      grid,
+      piece,
+      line + k,
+      words[k],
+      @lines[exposed + k] & ~@lines[@banned_halves(partner.end) + k],
+    )
+  }
 }
 
 simd fn Board.expose_short(edit self, grid: Grid<w>, piece: Piece) {
   simd512.enable()
   @mark_long(grid)
-  echo = grid.short_echo(piece)
-  if is_set(@live, echo) { @strike(grid, echo) }
   (first, count, backs) = short_span(grid, piece)
+  @make_room(count * w)
+  echo = Int(grid.short_echo(piece))
+  @find(echo / 64, u64(1) << (echo % 64))
   start = long_index(grid, piece.end.other(), grid.length - piece.rows)
-  for at in 0..count {
-    @expose_line(grid, piece, first + at, backs, @long_marks[start + at])
+  for index in 0..count {
+    for k in 0..w {
+      hidden = @long_marks[(start + index) * w + k] & ~@lines[@banned_halves(:tail) + k]
+      @expose_words(grid, piece, (first + index) * w + k, backs[k], hidden)
+    }
   }
 }
 
-// Goes through those of a line's words that have a piece that's just been exposed.
-inline fn Board.expose_line(
+// Goes in order through some words of one u64, which have a piece that's just been exposed. It
+// strikes those whose partner is exposed, and shields the partner in those that are chosen.
+inline fn Board.expose_words(
   edit self,
   grid: Grid<w>,
   piece: Piece,
-  line: Int,
-  words: [u64; w],
-  partner_exposed: [u64; w],
+  at: Int,
+  words: u64,
+  partner_exposed: u64,
 ) {
-  for k in 0..w {
-    affected = words[k] & ((@live[line][k] & partner_exposed[k]) | @in_code[line][k])
-    each_cell(grid, line, k, affected, cell => {
-      if is_set(@live, cell) {
-        @strike(grid, cell)
-      } else if is_set(@in_code, cell) {
-        @shield(grid, grid.partner(Piece { ..piece, word: grid.candidate_at(cell) }))
-      }
-    })
+  var chosen = @in_code[at] & words
+  while chosen != 0 {
+    @find(at, words & partner_exposed & (chosen -% 1) & ~chosen)
+    word = grid.candidates[at * 64 + chosen.trailing_zeros()]
+    @shield(grid, grid.partner(Piece { ..piece, word }))
+    @make_room(grid.half_count * w)
+    chosen &= chosen - 1
   }
+
+  @find(at, words & partner_exposed)
 }
 
 // Where the lines for the long pieces of one end and length begin. Each line has a bit for each
 // back. A head is on its front's line, and a tail on the line of the rows that it has of its front.
-inline fn long_index<w>(grid: Grid<w>, end: End, rows: Int) -> Int {
+inline fn long_index<w>(grid: Grid<w>, end: End, rows: Rows) -> Int {
   ((rows - grid.middle - 1) * 2 + Int(end)) * grid.half_count
 }
 
 // Calls visit with each long piece of a word, and the line and the bits that mark its mirror.
-inline fn each_long_mark<w>(grid: Grid<w>, word: Candidate, visit: fn(Piece, Int, [u64; w])) {
+inline fn each_long_mark<w>(grid: Grid<w>, word: Candidate, visit: fn(Piece, Int, [u64])) {
   (fronts, middle) = (grid.fronts_from(word), grid.middle)
   for extra in 1..middle {
     rows = middle + extra
     visit(
       Piece { word, end: :tail, rows },
-      long_index(grid, :head, rows) + fronts[middle - extra],
+      (long_index(grid, :head, rows) + fronts[middle - extra]) * w,
       grid.halves_like(:head, extra, fronts[2 * middle - extra]),
     )
 
     visit(
       Piece { word, end: :head, rows },
-      long_index(grid, :tail, rows) + grid.first_half_like(:tail, extra, fronts[rows]),
+      (long_index(grid, :tail, rows) + grid.first_half_like(:tail, extra, fronts[rows])) * w,
       grid.halves_like(:tail, middle, fronts[extra]),
     )
   }
@@ -413,7 +647,7 @@ inline fn each_long_mark<w>(grid: Grid<w>, word: Candidate, visit: fn(Piece, Int
 inline fn Board.mark_long(edit self, grid: Grid<w>) {
   for word in @chosen[@long_marked..] {
     each_long_mark(grid, word, (_, at, backs) => {
-      for k in 0..w { @long_marks[at][k] |= backs[k] }
+      for k in 0..w { @long_marks[at + k] |= backs[k] }
     })
   }
 
@@ -421,11 +655,11 @@ inline fn Board.mark_long(edit self, grid: Grid<w>) {
 }
 
 // A piece's mirror stays exposed if another chosen word has that piece too.
-inline fn Board.unmark_long(edit self, grid: Grid<w>, word: Candidate) {
+simd fn Board.unmark_long(edit self, grid: Grid<w>, word: Candidate) {
   each_long_mark(grid, word, (piece, at, backs) => {
-    (line, words) = grid.words_with(piece)
+    (line, words) = @words_with(grid, piece)
     var others: u64 = 0
-    for k in 0..w { others |= @in_code[line][k] & words[k] }
-    for k in 0..w { @long_marks[at][k] &= ~(backs[k] & (0 -% u64(others == 0))) }
+    for k in 0..w { others |= @in_code[line + k] & words[k] }
+    for k in 0..w { @long_marks[at + k] &= ~(backs[k] & (0 -% u64(others == 0))) }
   })
 }

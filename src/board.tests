@@ -61,7 +61,7 @@ test "the live words are exactly those that could join the code" (shape: Shape, 
     expect board.order[..board.open_count].sorted() == open.keys().sorted()
     expect board.ceiling() == chosen.size + open.size
     for family in open {
-      expect board.rotations[board.places[family]].count_ones()
+      expect board.rotations[family].count_ones()
         == live.count(word => families.family_of(word) == family)
     }
   }
@@ -103,5 +103,5 @@ test "so they do when a line takes several u64s" {
   (colours, length) = each((70, 2), (9, 4), (3, 8), (2, 14))
   families = Families.new(colours, length)
   follow_reference(Grid<2>.new(families), families, 1)
-  follow_reference(Grid<4>.new(families), families, 2)
+  follow_reference(Grid<8>.new(families), families, 2)
 }

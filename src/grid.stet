@@ -16,26 +16,32 @@ pub type Candidate = u32
 // A bit of the grid, as its line times 64w plus its place in the line. Each word has two.
 pub type Cell = u32
 
+// These follow from `max_words`, since there are at least two colours.
+pub const most_middle = 11
+pub type HalfRows = Int where 1 <= it <= most_middle
+pub type Rows = Int where 0 <= it <= 2 * most_middle
+type HalfCount = Int where 0 <= it <= 1 << most_middle
+
 pub type End = head | tail
 
 // The rows at one end of a word. Its *mirror* has the same colours at the other end of a word, and
 // its *partner* is the rest of the word.
-pub data Piece { word: Candidate, end: End, rows: Int }
+pub data Piece { word: Candidate, end: End, rows: Rows }
 
 // The tables that never change, which all boards share.
 pub type Grid<w> {
-  pub readonly length: Int,
-  pub readonly middle: Int,
-  pub readonly half_count: Int,
-  pub readonly family_count: Int,
+  pub readonly length: Rows,
+  pub readonly middle: HalfRows,
+  pub readonly half_count: HalfCount,
+  pub readonly family_count: Size,
   pub readonly powers: List<u32>,
   // Every candidate's two cells are set.
-  pub readonly full: List<[u64; w]>,
-  candidates: List<Candidate>,
+  pub readonly full: List<u64>,
+  pub readonly candidates: List<Candidate>,
   // For each family, the front of each rotation, going two and a half times around.
   fronts: List<Half>,
   // These are by end, rows and half, for each piece that's no longer than a half.
-  alike: List<[u64; w]>,
+  alike: List<u64>,
   first_alike: List<Half>,
   echoes: List<Cell>,
 }
@@ -50,10 +56,6 @@ pub inline fn End.other(self) -> End {
   if self is :head { :tail } else { :head }
 }
 
-pub inline fn has_bit<w>(line: [u64; w], at: Half) -> Bool {
-  line[Int(at) / 64] >> (Int(at) % 64) & 1 != 0
-}
-
 pub fn Grid.new(families: Families) -> Grid<w> {
   require families.length % 2 == 0, families.powers[families.length / 2] <= 64 * w
 
@@ -65,7 +67,7 @@ pub fn Grid.new(families: Families) -> Grid<w> {
     half_count,
     family_count: families.count(),
     powers: families.powers,
-    full: List.filled(64 * w + half_count, [u64(0); w]),
+    full: List.filled(128 * w * w, u64(0)),
     candidates: List.filled((64 * w + half_count) * 64 * w, u32(0)),
     fronts: [],
     alike: [],
@@ -74,8 +76,8 @@ pub fn Grid.new(families: Families) -> Grid<w> {
   }
 
   for family in 0..families.count() { grid.add_family(family, families.words_in(FamilyId(family))) }
-  for end in End.all {
-    for rows in 0..=middle { grid.add_pieces(end, rows) }
+  for rows in 0..=middle {
+    for end in End.all { grid.add_pieces(end, rows) }
   }
 
   grid
@@ -85,7 +87,7 @@ fn Grid.add_family(edit self, family: Int, words: [WordId]) {
   for rotation, word in words {
     cell = @cell_of_id(word)
     for at in [cell, @twin(cell)] {
-      @full[Int(at) / (64 * w)][Int(at) / 64 % w] |= u64(1) << (Int(at) % 64)
+      @full[Int(at) / 64] |= u64(1) << (Int(at) % 64)
       @candidates[at] = candidate(family, rotation)
     }
   }
@@ -93,11 +95,11 @@ fn Grid.add_family(edit self, family: Int, words: [WordId]) {
   for at in 0..5 * @middle { @fronts.push(Half(Int(words[at % @length]) / @half_count)) }
 }
 
-fn Grid.add_pieces(edit self, end: End, rows: Int) {
+fn Grid.add_pieces(edit self, end: End, rows: Rows) {
   (piece_count, rest_count) = (Int(@powers[rows]), Int(@powers[@middle - rows]))
   (piece_step, rest_step) = if end is :head { (rest_count, 1) } else { (1, piece_count) }
-  start = @alike.size
-  for half in 0..@half_count {
+  start = @first_alike.size
+  for half in 0..64 * w {
     piece = half / piece_step % piece_count
     first = piece * piece_step
     var line = [u64(0); w]
@@ -107,17 +109,17 @@ fn Grid.add_pieces(edit self, end: End, rows: Int) {
         line[other / 64] |= u64(1) << (other % 64)
       }
     } else {
-      line = @alike[start + first]
+      line.copy_from(@alike[(start + first) * w..][..w])
     }
 
-    @alike.push(line)
+    @alike.extend(line)
     @first_alike.push(Half(first))
     @echoes.push(if rows == 0 { 0 } else { @cell_of_id(@repeated(u32(piece), end, rows)) })
   }
 }
 
 // Fills a word with copies of a piece, starting from the piece's own end.
-fn Grid.repeated(self, piece: u32, end: End, rows: Int) -> WordId {
+fn Grid.repeated(self, piece: u32, end: End, rows: Rows) -> WordId {
   var copies: u32 = 0
   for _ in 0..@length / rows { copies = copies * @powers[rows] + piece }
   left_over = @length % rows
@@ -137,9 +139,6 @@ pub fn Grid.id_of(self, word: Candidate) -> WordId {
   WordId(Int(@near(word, :head)) * @half_count + @near(word, :tail))
 }
 
-// The cell has to be a candidate's.
-pub inline fn Grid.candidate_at(self, cell: Cell) -> Candidate { @candidates[cell] }
-
 // The fronts of a word's rotations, starting with its own. The one at `middle` is its back.
 pub inline fn Grid.fronts_from(self, word: Candidate) -> [Half] {
   start = Int(family_of(word)) * 5 * @middle + rotation_of(word)
@@ -151,30 +150,23 @@ pub inline fn Grid.near(self, word: Candidate, end: End) -> Half {
   @fronts[Int(family_of(word)) * 5 * @middle + rotation_of(word) + Int(end) * @middle]
 }
 
-// The line of the words that have this half at this end.
-pub inline fn Grid.line_of(self, end: End, half: Half) -> Int { Int(end) * 64 * w + half }
-
-// The word's cell in the line of its front. These are in the same order as the words' ids.
-pub inline fn Grid.cell_of(self, word: Candidate) -> Cell {
-  u32(@near(word, :head)) * u32(64 * w) + @near(word, :tail)
-}
-
 // The same word's other cell.
-pub inline fn Grid.twin(self, cell: Cell) -> Cell {
+fn Grid.twin(self, cell: Cell) -> Cell {
   span = u32(64 * w)
   (cell % span) * span + cell / span % span + (~cell & (span * span))
 }
 
-inline fn Grid.piece_index(self, end: End, rows: Int, half: Half) -> Int {
-  (Int(end) * (@middle + 1) + rows) * @half_count + half
+inline fn Grid.piece_index(self, end: End, rows: Rows, half: Half) -> Int {
+  (rows * 2 + Int(end)) * 64 * w + half
 }
 
 // The halves that have the same rows at this end as this one.
-pub inline fn Grid.halves_like(self, end: End, rows: Int, half: Half) -> [u64; w] {
-  @alike[@piece_index(end, rows, half)]
+pub inline fn Grid.halves_like(self, end: End, rows: Rows, half: Half) -> [u64] {
+  start = @piece_index(end, rows, half) * w
+  @alike[start..start + w]
 }
 
-pub inline fn Grid.first_half_like(self, end: End, rows: Int, half: Half) -> Half {
+pub inline fn Grid.first_half_like(self, end: End, rows: Rows, half: Half) -> Half {
   @first_alike[@piece_index(end, rows, half)]
 }
 
@@ -197,13 +189,4 @@ pub inline fn Grid.mirror(self, piece: Piece) -> Piece {
     end: piece.end.other(),
     rows: piece.rows,
   }
-}
-
-// The line of the words that have a piece of at least half their rows, and their bits in it.
-pub inline fn Grid.words_with(self, piece: Piece) -> (Int, [u64; w]) {
-  far = @near(piece.word, piece.end.other())
-  (
-    @line_of(piece.end, @near(piece.word, piece.end)),
-    @halves_like(piece.end, piece.rows - @middle, far),
-  )
 }

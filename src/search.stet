@@ -60,9 +60,7 @@ fn search_even(families: Families, edit words: List<WordId>, edit budget: Budget
   match families.powers[families.length / 2] {
     0..=64 => search_grid(Grid<1>.new(families), edit words, edit budget)
     65..=128 => search_grid(Grid<2>.new(families), edit words, edit budget)
-    129..=256 => search_grid(Grid<4>.new(families), edit words, edit budget)
-    257..=512 => search_grid(Grid<8>.new(families), edit words, edit budget)
-    513..=1024 => search_grid(Grid<16>.new(families), edit words, edit budget)
+    129..=512 => search_grid(Grid<8>.new(families), edit words, edit budget)
     else => search_grid(Grid<32>.new(families), edit words, edit budget)
   }
 }

@@ -43,7 +43,8 @@ pub fn Walker.step(edit self, grid: Grid<w>, edit budget: Budget) {
   var to_beat = @current.size - 1
   while @rng.chance(chance_of_step_down) { to_beat -= 1 }
 
-  var share: Budget = min(budget, @board.open_count + spare_choices)
+  if @board.ceiling() > to_beat { @board.tidy(grid) }
+  var share: Budget = min(budget, Int(@board.open_count) + spare_choices)
   budget -= share
   while backtrack.advance(edit @board, grid, to_beat, edit share) is :better {
     @current = @board.chosen
