@@ -27,6 +27,9 @@ import ./grid {
 const families_compared = 256
 const families_at_once = 16
 
+// How many u64s a short piece's words are looked for in at once.
+const block = 32
+
 type Mark = exposed | shielded
 
 // Some bits of one u64 of a table.
@@ -75,9 +78,6 @@ pub type Board<w> {
   struck_count: Size,
   marked: List<Bits>,
   checkpoints: List<Checkpoint>,
-
-  // The families that the latest choice closed.
-  closed: List<FamilyId>,
 }
 
 pub fn Board.new(grid: Grid<w>) -> Board<w> {
@@ -90,7 +90,7 @@ pub fn Board.new(grid: Grid<w>) -> Board<w> {
     open_count: 0,
     lines: [0; (128 * w + 4 * most_middle + 4) * w],
     in_code: [0; 128 * w * w],
-    long_marks: List.filled(2 * (grid.middle - 1) * grid.half_count * w, u64(0)),
+    long_marks: List.filled(2 * (grid.middle - 1) * grid.half_count * w + block, u64(0)),
     long_marked: 0,
     found: [],
     found_count: 0,
@@ -98,7 +98,6 @@ pub fn Board.new(grid: Grid<w>) -> Board<w> {
     struck_count: 0,
     marked: [],
     checkpoints: [],
-    closed: List.filled(count + 1, u32(0)),
   }
 
   board.clear(grid)
@@ -131,36 +130,36 @@ pub simd fn Board.tidy(edit self, grid: Grid<w>) {
 
   simd512.enable()
   blocks = grid.half_count.ceil_div(64)
-  var block = [u64(0); 64]
+  var square = [u64(0); 64]
   for front in 0..blocks {
     for back in 0..blocks {
       (by_front, by_back) = (64 * front * w + back, 64 * (w + back) * w + front)
-      for k in 0..64 { block[k] = @lines[by_back + k * w] }
-      transpose(edit block)
-      for k in 0..64 { block[k] &= @lines[by_front + k * w] }
-      for k in 0..64 { @lines[by_front + k * w] = block[k] }
-      transpose(edit block)
-      for k in 0..64 { @lines[by_back + k * w] = block[k] }
+      for k in 0..64 { square[k] = @lines[by_back + k * w] }
+      transpose(edit square)
+      for k in 0..64 { square[k] &= @lines[by_front + k * w] }
+      for k in 0..64 { @lines[by_front + k * w] = square[k] }
+      transpose(edit square)
+      for k in 0..64 { @lines[by_back + k * w] = square[k] }
     }
   }
 }
 
-inline fn transpose(edit block: [u64; 64]) {
-  swap_corners<32>(edit block, 0x0000_0000_ffff_ffff)
-  swap_corners<16>(edit block, 0x0000_ffff_0000_ffff)
-  swap_corners<8>(edit block, 0x00ff_00ff_00ff_00ff)
-  swap_corners<4>(edit block, 0x0f0f_0f0f_0f0f_0f0f)
-  swap_corners<2>(edit block, 0x3333_3333_3333_3333)
-  swap_corners<1>(edit block, 0x5555_5555_5555_5555)
+inline fn transpose(edit square: [u64; 64]) {
+  swap_corners<32>(edit square, 0x0000_0000_ffff_ffff)
+  swap_corners<16>(edit square, 0x0000_ffff_0000_ffff)
+  swap_corners<8>(edit square, 0x00ff_00ff_00ff_00ff)
+  swap_corners<4>(edit square, 0x0f0f_0f0f_0f0f_0f0f)
+  swap_corners<2>(edit square, 0x3333_3333_3333_3333)
+  swap_corners<1>(edit square, 0x5555_5555_5555_5555)
 }
 
 // Swaps the two corners that are off the diagonal, in each square whose side is 2n.
-inline fn swap_corners<n>(edit block: [u64; 64], low: u64) {
+inline fn swap_corners<n>(edit square: [u64; 64], low: u64) {
   for top in 0..64 by 2 * n {
     for k in top..top + n {
-      change = ((block[k] >> n) ^ block[k + n]) & low
-      block[k] ^= change <<% n
-      block[k + n] ^= change
+      change = ((square[k] >> n) ^ square[k + n]) & low
+      square[k] ^= change <<% n
+      square[k + n] ^= change
     }
   }
 }
@@ -181,12 +180,9 @@ pub inline fn Board.tightest(self) -> Candidate {
 }
 
 inline fn Board.tightest_place(self) -> Int {
-  simd.enable_gathers()
   count = min(Int(@open_count), families_compared)
   for start in 0..count by families_at_once {
-    families = @order[start..start + families_at_once]
-    var live = [u32(0); families_at_once]
-    for k in 0..families_at_once { live[k] = @rotations[families[k]] }
+    live = gather(@rotations, @order[start..start + families_at_once])
     at_most_one = masks.bitmask_x16(k => live[k] & (live[k] -% 1) == 0)
     if at_most_one == 0 { continue }
     place = start + at_most_one.trailing_zeros()
@@ -199,6 +195,17 @@ inline fn Board.tightest_place(self) -> Int {
   }
 
   Int(least) % families_compared
+}
+
+inline fn gather(rotations: [u32], families: [FamilyId]) -> [u32; families_at_once] {
+  require families.size == families_at_once
+
+  simd.enable_gathers()
+  count = u32(rotations.size)
+  if masks.bitmask_x16(k => families[k] >= count) != 0 { panic("every family has rotations") }
+  var live = [u32(0); families_at_once]
+  for k in 0..families_at_once { live[k] = rotations[families[k]] }
+  live
 }
 
 // The word has to be live.
@@ -265,49 +272,64 @@ inline fn Board.close(edit self, family: FamilyId) {
   @places[family] = @open_count
 }
 
-// The second pass. It goes from one u64 to the next without a branch.
+// The second pass, which takes up to 64 words at a time.
 inline fn Board.strike_found(edit self, grid: Grid<w>, first: Size) {
-  room = @struck_count + 64 * (@found_count - first) + 1
-  if @struck.size < room { @struck.grow_to(room, Strike { family: 0, rotations: 0 }) }
   @found[@found_count].bits = 0
-  (struck_count, closed_count) = strike_all(
-    @found[first..],
-    grid.candidates,
-    edit @rotations,
-    edit @struck[@struck_count..],
-    edit @closed,
-  )
+  var index = first, left = @found[first].bits
+  while left != 0 {
+    start = @struck_count
+    if @struck.size <= start + 64 {
+      @struck.grow_to(2 * start + 65, Strike { family: 0, rotations: 0 })
+    }
 
-  @struck_count += struck_count
-  for index in 0..closed_count { @close(@closed[index]) }
+    var (count, closings) = strike_batch(
+      @found,
+      edit index,
+      edit left,
+      grid.candidates,
+      edit @rotations,
+      edit @struck[start..start + 64],
+    )
+
+    @struck_count += count
+    while closings != 0 {
+      @close(@struck[start + closings.trailing_zeros()].family)
+      closings &= closings - 1
+    }
+  }
 }
 
-simd fn strike_all(
+// Returns the number of strikes, and a bit for each that took its family's last word. It goes from
+// one u64 to the next without a branch. No store's address depends on `rotations`, or each load
+// from that would wait for the one before.
+simd fn strike_batch(
   found: [Bits],
+  edit index: Size,
+  edit left: u64,
   candidates: [Candidate],
   edit rotations: [u32],
   edit struck: [Strike],
-  edit closed: [FamilyId],
-) -> (Size, Size) {
+) -> (Size, u64) {
+  require struck.size == 64
+
   hint.no_inline()
-  var index: Size = 0, left = found[0].bits, closed_count: Size = 0
+  var closings: u64 = 0
   for count, edit strike in struck {
+    next = found[index + 1].bits
     word = candidates[Int(found[index].at) * 64 + left.trailing_zeros()]
     (family, bit) = (family_of(word), u32(1) << rotation_of(word))
     before = rotations[family]
     rotations[family] = before & ~bit
     strike = Strike { family, rotations: before }
-    closed[closed_count] = family
-    closed_count += Int(before == bit)
+    closings |= u64(before == bit) << count
 
-    next = found[index + 1].bits
     left &= left -% 1
     index += Int(left == 0)
     left = if left == 0 { next } else { left }
-    if left == 0 { return (count + 1, closed_count) }
+    if left == 0 { return (count + 1, closings) }
   }
 
-  panic("there's room for every bit")
+  (64, closings)
 }
 
 // Leaves room for this many more u64s, and then for all that a choice's quick cuts can find.
@@ -341,7 +363,9 @@ inline fn Board.exposed_halves(self, end: End) -> Int { @marks(:exposed, end, 0)
 
 inline fn Board.banned_halves(self, end: End) -> Int { @marks(:shielded, end, 0) }
 
-inline fn Board.within(self, half: Half) -> Int { Int(half) / 64 % w }
+inline fn Board.within(self, half: Half) -> Int {
+  if w == 1 { 0 } else { Int(half) / 64 }
+}
 
 // This is 1 or 0.
 inline fn Board.bit_in(self, line: Int, half: Half) -> u64 {
@@ -588,11 +612,33 @@ simd fn Board.expose_short(edit self, grid: Grid<w>, piece: Piece) {
   @make_room(count * w)
   echo = Int(grid.short_echo(piece))
   @find(echo / 64, u64(1) << (echo % 64))
-  start = long_index(grid, piece.end.other(), grid.length - piece.rows)
-  for index in 0..count {
-    for k in 0..w {
-      hidden = @long_marks[(start + index) * w + k] & ~@lines[@banned_halves(:tail) + k]
-      @expose_words(grid, piece, (first + index) * w + k, backs[k], hidden)
+  partners = long_index(grid, piece.end.other(), grid.length - piece.rows) * w
+  var words = [u64(0); block], unbanned = [u64(0); block]
+  for k in 0..block {
+    words[k] = backs[k % w]
+    unbanned[k] = ~@lines[@banned_halves(:tail) + k % w]
+  }
+
+  // Few of these u64s have a word to deal with, so they're found with vectors.
+  for done in 0..count * w by block {
+    start = first * w + done
+    (live, in_code) = (@lines[start..start + block], @in_code[start..start + block])
+    exposed = @long_marks[partners + done..partners + done + block]
+    var affected = u64(
+      masks.bitmask_x32(k => words[k] & ((live[k] & exposed[k] & unbanned[k]) | in_code[k]) != 0)
+    )
+
+    affected &= (u64(1) << min(count * w - done, block)) - 1
+    while affected != 0 {
+      k = affected.trailing_zeros()
+      @expose_words(
+        grid,
+        piece,
+        start + k,
+        words[k],
+        @long_marks[partners + done + k] & unbanned[k],
+      )
+      affected &= affected - 1
     }
   }
 }
