@@ -18,9 +18,10 @@ import masks
 import masks
 import cpu/simd
 import cpu/simd512
-import ./families { FamilyId }
+import ./families { FamilyId, WordId }
 import ./grid {
-  Candidate, End, Grid, Half, Piece, Rows, candidate, family_of, most_middle, rotation_of,
+  Candidate, End, Grid, Half, Piece, Rows, candidate, family_block, family_of, most_middle,
+  rotation_of,
 }
 
 // Any family is a correct one to try next, so a large board doesn't look through them all.
@@ -37,6 +38,12 @@ data Bits { at: u32, bits: u64 }
 
 // A family's live words before a strike.
 data Strike { family: FamilyId, rotations: u32 }
+
+// When a copy of all the families' live words was made.
+data Save { chosen: Size, struck: Size }
+
+// A family that loses all its live words at once, and the last of them.
+data Closing { last_word: WordId, family: FamilyId }
 
 // How things stood before a choice.
 data Checkpoint {
@@ -78,13 +85,21 @@ pub type Board<w> {
   struck_count: Size,
   marked: List<Bits>,
   checkpoints: List<Checkpoint>,
+
+  // How many of `found` the second pass has dealt with.
+  found_done: Size,
+
+  // A choice that strikes words from every family at once saves `rotations` whole.
+  saves: List<Save>,
+  saved: List<u32>,
+  closing: List<Closing>,
 }
 
 pub fn Board.new(grid: Grid<w>) -> Board<w> {
   count = grid.family_count
   var board = Board<w> {
     chosen: [],
-    rotations: List.filled(count, u32(0)),
+    rotations: List.filled(count.round_up(family_block), u32(0)),
     order: List.filled_by(count + families_at_once, place => FamilyId(place % count)),
     places: List.filled_by(count, family => u32(family)),
     open_count: 0,
@@ -98,6 +113,10 @@ pub fn Board.new(grid: Grid<w>) -> Board<w> {
     struck_count: 0,
     marked: [],
     checkpoints: [],
+    found_done: 0,
+    saves: [],
+    saved: [],
+    closing: [],
   }
 
   board.clear(grid)
@@ -107,7 +126,7 @@ pub fn Board.new(grid: Grid<w>) -> Board<w> {
 // Takes back every choice. The families stay in the order that they're in.
 pub fn Board.clear(edit self, grid: Grid<w>) {
   @chosen.clear()
-  @rotations.fill((u32(1) << grid.length) - 1)
+  @rotations[..grid.family_count].fill((u32(1) << grid.length) - 1)
   @open_count = u32(grid.family_count)
   @lines[..128 * w * w].copy_from(grid.full)
   @lines[128 * w * w..].fill(0)
@@ -121,6 +140,8 @@ pub fn Board.clear(edit self, grid: Grid<w>) {
 pub inline fn Board.settle(edit self) {
   (@found_count, @struck_count) = (0, 0)
   @marked.clear()
+  @saves.clear()
+  @saved.clear()
   @checkpoints.clear()
 }
 
@@ -213,7 +234,7 @@ pub inline fn Board.choose(edit self, grid: Grid<w>, word: Candidate) {
   fronts = grid.fronts_from(word)
   (front, back) = (fronts[0], fronts[grid.middle])
   family = family_of(word)
-  first_found = @found_count
+  @found_done = @found_count
   @checkpoints.push(Checkpoint {
     found: u32(@found_count),
     struck: u32(@struck_count),
@@ -231,7 +252,7 @@ pub inline fn Board.choose(edit self, grid: Grid<w>, word: Candidate) {
   for rows in 1..grid.middle { @cut_unevenly(grid, word, fronts, :head, rows) }
   @cut_in_half(grid, word, front, back)
   for rows in reverse 1..grid.middle { @cut_unevenly(grid, word, fronts, :tail, rows) }
-  if @found_count > first_found { @strike_found(grid, first_found) }
+  @strike_found(grid)
   @chosen.push(word)
 }
 
@@ -240,6 +261,7 @@ pub inline fn Board.reject(edit self, grid: Grid<w>) {
   checkpoint = @checkpoints.pop() else panic("there's no choice to undo")
   word = @chosen.pop() else panic("each checkpoint has a word")
   for found in @found[checkpoint.found..@found_count] { @lines[found.at] |= found.bits }
+  if @saves.last()?.chosen == @chosen.size { @restore() }
   for strike in reverse @struck[checkpoint.struck..@struck_count] {
     @rotations[strike.family] = strike.rotations
   }
@@ -273,9 +295,10 @@ inline fn Board.close(edit self, family: FamilyId) {
 }
 
 // The second pass, which takes up to 64 words at a time.
-inline fn Board.strike_found(edit self, grid: Grid<w>, first: Size) {
+inline fn Board.strike_found(edit self, grid: Grid<w>) {
   @found[@found_count].bits = 0
-  var index = first, left = @found[first].bits
+  var index = @found_done, left = @found[@found_done].bits
+  @found_done = @found_count
   while left != 0 {
     start = @struck_count
     if @struck.size <= start + 64 {
@@ -330,6 +353,61 @@ simd fn strike_batch(
   }
 
   (64, closings)
+}
+
+// Strikes all the words that have a piece, by going through every family with vectors.
+simd fn Board.strike_everywhere(edit self, grid: Grid<w>, piece: Piece) {
+  simd512.enable()
+  @strike_found(grid)
+  if @saves.last()?.chosen != @chosen.size {
+    @saves.push(Save { chosen: @chosen.size, struck: @struck_count })
+    @saved.extend(@rotations)
+  }
+
+  @closing.clear()
+  with_piece = grid.masks_for(piece)
+  for start in 0..with_piece.size by family_block {
+    edit live = @rotations[start..start + family_block]
+    doomed = with_piece[start..start + family_block]
+    var left = [u32(0); family_block]
+    for k in 0..family_block { left[k] = live[k] & ~u32(doomed[k]) }
+    var closings = masks.bitmask_x32(k => (left[k] == 0) & (live[k] != 0))
+    while closings != 0 {
+      k = closings.trailing_zeros()
+      add_closing(edit @closing, grid, FamilyId(start + k), live[k])
+      closings &= closings - 1
+    }
+
+    for k in 0..family_block { live[k] = left[k] }
+  }
+
+  for index in 0..@closing.size { @close(@closing[index].family) }
+}
+
+// Keeps the families in the order that they'd close if their words were struck one by one.
+inline fn add_closing<w>(edit closing: List<Closing>, grid: Grid<w>, family: FamilyId, live: u32) {
+  var last_word: WordId = 0, left = live
+  while left != 0 {
+    last_word = max(last_word, grid.id_of(candidate(family, left.trailing_zeros())))
+    left &= left - 1
+  }
+
+  var at = closing.size
+  closing.push(Closing { last_word, family })
+  while at > 0 and closing[at - 1].last_word > last_word {
+    closing[at] = closing[at - 1]
+    at -= 1
+  }
+
+  closing[at] = Closing { last_word, family }
+}
+
+inline fn Board.restore(edit self) {
+  save = @saves.pop() else panic("there's a save to restore")
+  start = @saved.size - @rotations.size
+  @rotations.copy_from(@saved[start..])
+  @saved.truncate(start)
+  @struck_count = save.struck
 }
 
 // Leaves room for this many more u64s, and then for all that a choice's quick cuts can find.
@@ -528,14 +606,14 @@ inline fn Board.flip(edit self, at: Int, bits: u64) {
 }
 
 inline fn Board.shield(edit self, grid: Grid<w>, piece: Piece) {
-  banned = grid.mirror(piece)
   if piece.rows < grid.middle {
     if not @has_mark(grid, :shielded, piece) { @shield_short(grid, piece) }
     return
   }
 
-  @make_room(0)
+  banned = grid.mirror(piece)
   (line, words) = @words_with(grid, banned)
+  @make_room(0)
   for k in 0..w {
     @find(line + k, words[k] & ~@lines[@banned_halves(piece.end) + k])
   }
@@ -560,22 +638,35 @@ simd fn Board.shield_short(edit self, grid: Grid<w>, piece: Piece) {
   simd512.enable()
   @add_halves(grid, @marks(:shielded, piece.end, piece.rows), piece)
   banned = grid.mirror(piece)
-  (first, count, backs) = short_span(grid, banned)
-  @make_room(count * w)
-  var words = [u64(0); w]
-  for k in 0..w { words[k] = backs[k] & ~@lines[@banned_halves(:tail) + k] }
-  for front in first..first + count {
-    for k in 0..w { @find(front * w + k, words[k]) }
+  if not grid.has_masks() { @find_short(grid, banned) }
+
+  // Empty the lines of the halves that have the piece.
+  near = grid.near(banned.word, banned.end)
+  halves = grid.halves_like(banned.end, banned.rows, near)
+  var live: u64 = 0
+  for part in 0..w {
+    var left = halves[part] & ~@lines[@banned_halves(banned.end) + part]
+    while left != 0 {
+      line = @line(banned.end, Half(64 * part + left.trailing_zeros()))
+      for k in 0..w {
+        live |= @lines[line + k] & ~@lines[@banned_halves(piece.end) + k]
+        @flip(line + k, @lines[line + k])
+      }
+
+      left &= left - 1
+    }
   }
 
-  match banned.end {
-    :head => @add_halves(grid, @banned_halves(:head), banned)
-    :tail => {
-      first_back = grid.first_half_like(:tail, piece.rows, grid.near(banned.word, :tail))
-      for back in Int(first_back)..grid.half_count by Int(grid.powers[piece.rows]) {
-        line = @line(:tail, Half(back))
-        for k in 0..w { @flip(line + k, @lines[line + k]) }
-      }
+  @add_halves(grid, @banned_halves(banned.end), banned)
+  if grid.has_masks() and live != 0 { @strike_everywhere(grid, banned) }
+}
+
+fn Board.find_short(edit self, grid: Grid<w>, piece: Piece) {
+  (first, count, backs) = short_span(grid, piece)
+  @make_room(count * w)
+  for front in first..first + count {
+    for k in 0..w {
+      @find(front * w + k, backs[k] & ~@lines[@banned_halves(:tail) + k])
     }
   }
 }

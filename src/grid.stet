@@ -22,6 +22,12 @@ pub type HalfRows = Int where 1 <= it <= most_middle
 pub type Rows = Int where 0 <= it <= 2 * most_middle
 type HalfCount = Int where 0 <= it <= 1 << most_middle
 
+// Lists with an item for each family are padded to a multiple of this, so vectors can cover them.
+pub const family_block = 32
+
+// Past this, going through every family is slower than finding a piece's words in the grid.
+const most_families_to_mask = 1000
+
 pub type End = head | tail
 
 // The rows at one end of a word. Its *mirror* has the same colours at the other end of a word, and
@@ -44,6 +50,10 @@ pub type Grid<w> {
   alike: List<u64>,
   first_alike: List<Half>,
   echoes: List<Cell>,
+  // In a small grid, each piece that's shorter than a half has a mask for every family, of its
+  // rotations that have the piece. `masks_start` says where a piece's masks are.
+  masks: List<u16>,
+  masks_start: List<u32>,
 }
 
 pub inline fn candidate(family: Int, rotation: Int) -> Candidate { u32(family * 32 + rotation) }
@@ -73,11 +83,16 @@ pub fn Grid.new(families: Families) -> Grid<w> {
     alike: [],
     first_alike: [],
     echoes: [],
+    masks: [],
+    masks_start: [],
   }
 
   for family in 0..families.count() { grid.add_family(family, families.words_in(FamilyId(family))) }
   for rows in 0..=middle {
-    for end in End.all { grid.add_pieces(end, rows) }
+    for end in End.all {
+      grid.add_pieces(end, rows)
+      if grid.has_masks() and rows < middle { grid.add_masks(end, rows) }
+    }
   }
 
   grid
@@ -118,6 +133,30 @@ fn Grid.add_pieces(edit self, end: End, rows: Rows) {
   }
 }
 
+fn Grid.add_masks(edit self, end: End, rows: Rows) {
+  (start, size) = (@masks.size, @family_count.round_up(family_block))
+  step = if end is :head { Int(@powers[@middle - rows]) } else { 1 }
+  for half in 0..64 * w {
+    @masks_start.push(u32(start + half / step % Int(@powers[rows]) * size))
+  }
+
+  @masks.grow_by(Int(@powers[rows]) * size, 0)
+  for family in 0..@family_count {
+    for rotation in 0..@length {
+      at = @masks_start[@piece_index(end, rows, @near(candidate(family, rotation), end))]
+      @masks[at + family] |= u16(1) << rotation
+    }
+  }
+}
+
+pub inline fn Grid.has_masks(self) -> Bool { @family_count <= most_families_to_mask }
+
+// For each family, the rotations that have a piece that's shorter than a half.
+pub inline fn Grid.masks_for(self, piece: Piece) -> [u16] {
+  start = Int(@masks_start[@piece_index(piece.end, piece.rows, @near(piece.word, piece.end))])
+  @masks[start..start + @family_count.round_up(family_block)]
+}
+
 // Fills a word with copies of a piece, starting from the piece's own end.
 fn Grid.repeated(self, piece: u32, end: End, rows: Rows) -> WordId {
   var copies: u32 = 0
@@ -135,7 +174,7 @@ fn Grid.cell_of_id(self, word: WordId) -> Cell {
 
 pub fn Grid.candidate_of(self, word: WordId) -> Candidate { @candidates[@cell_of_id(word)] }
 
-pub fn Grid.id_of(self, word: Candidate) -> WordId {
+pub inline fn Grid.id_of(self, word: Candidate) -> WordId {
   WordId(Int(@near(word, :head)) * @half_count + @near(word, :tail))
 }
 
