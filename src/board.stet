@@ -13,7 +13,6 @@
 //
 // The order of the strikes decides the order in which families close, and so which word is tried
 // next. It has to stay as it is in src/reference, or the same command would give another key.
-import hint
 import masks
 import masks
 import cpu/simd
@@ -58,7 +57,8 @@ data Checkpoint {
 pub type Board<w> {
   pub readonly chosen: List<Candidate>,
 
-  // For each family, a bit for each rotation that's live.
+  // For each family, a bit for each rotation that's live. This and `order` end with families that
+  // have no words, so that vectors can read past the real ones.
   rotations: List<u32>,
 
   // The open families, which have a live word, come first in `order`. One that closes is swapped to
@@ -99,8 +99,8 @@ pub fn Board.new(grid: Grid<w>) -> Board<w> {
   count = grid.family_count
   var board = Board<w> {
     chosen: [],
-    rotations: List.filled(count.round_up(family_block), u32(0)),
-    order: List.filled_by(count + families_at_once, place => FamilyId(place % count)),
+    rotations: List.filled((count + 1).round_up(family_block), u32(0)),
+    order: List.filled_by(count + families_at_once, place => FamilyId(min(place, count))),
     places: List.filled_by(count, family => u32(family)),
     open_count: 0,
     lines: [0; (128 * w + 4 * most_middle + 4) * w],
@@ -210,12 +210,18 @@ inline fn Board.tightest_place(self) -> Int {
     if place < count { return place }
   }
 
-  var least = u32.max_value()
-  for place, family in @order[..count] {
-    least = min(least, u32(@rotations[family].count_ones() * families_compared + place))
+  var least = [u32.max_value(); families_at_once]
+  for start in 0..count by families_at_once {
+    live = gather(@rotations, @order[start..start + families_at_once])
+    for k in 0..families_at_once {
+      rank = u32(live[k].count_ones() * families_compared + start + k)
+      least[k] = min(least[k], if live[k] == 0 { u32.max_value() } else { rank })
+    }
   }
 
-  Int(least) % families_compared
+  var best = u32.max_value()
+  for k in 0..families_at_once { best = min(best, least[k]) }
+  Int(best) % families_compared
 }
 
 inline fn gather(rotations: [u32], families: [FamilyId]) -> [u32; families_at_once] {
@@ -294,65 +300,37 @@ inline fn Board.close(edit self, family: FamilyId) {
   @places[family] = @open_count
 }
 
-// The second pass, which takes up to 64 words at a time.
+// The second pass.
 inline fn Board.strike_found(edit self, grid: Grid<w>) {
-  @found[@found_count].bits = 0
-  var index = @found_done, left = @found[@found_done].bits
+  for index in @found_done..@found_count { @strike(grid, @found[index]) }
   @found_done = @found_count
-  while left != 0 {
-    start = @struck_count
-    if @struck.size <= start + 64 {
-      @struck.grow_to(2 * start + 65, Strike { family: 0, rotations: 0 })
-    }
-
-    var (count, closings) = strike_batch(
-      @found,
-      edit index,
-      edit left,
-      grid.candidates,
-      edit @rotations,
-      edit @struck[start..start + 64],
-    )
-
-    @struck_count += count
-    while closings != 0 {
-      @close(@struck[start + closings.trailing_zeros()].family)
-      closings &= closings - 1
-    }
-  }
 }
 
-// Returns the number of strikes, and a bit for each that took its family's last word. It goes from
-// one u64 to the next without a branch. No store's address depends on `rotations`, or each load
-// from that would wait for the one before.
-simd fn strike_batch(
-  found: [Bits],
-  edit index: Size,
-  edit left: u64,
-  candidates: [Candidate],
-  edit rotations: [u32],
-  edit struck: [Strike],
-) -> (Size, u64) {
-  require struck.size == 64
-
-  hint.no_inline()
-  var closings: u64 = 0
-  for count, edit strike in struck {
-    next = found[index + 1].bits
-    word = candidates[Int(found[index].at) * 64 + left.trailing_zeros()]
-    (family, bit) = (family_of(word), u32(1) << rotation_of(word))
-    before = rotations[family]
-    rotations[family] = before & ~bit
-    strike = Strike { family, rotations: before }
-    closings |= u64(before == bit) << count
-
-    left &= left -% 1
-    index += Int(left == 0)
-    left = if left == 0 { next } else { left }
-    if left == 0 { return (count + 1, closings) }
+inline fn Board.strike(edit self, grid: Grid<w>, found: Bits) {
+  if @struck.size <= @struck_count + 64 {
+    @struck.grow_to(2 * @struck_count + 65, Strike { family: 0, rotations: 0 })
   }
 
-  (64, closings)
+  // `closings` has a bit for each strike that took its family's last word, with the latest lowest.
+  candidates = grid.candidates[Int(found.at) * 64..Int(found.at) * 64 + 64]
+  var left = found.bits, closings: u64 = 0, count = @struck_count
+  while left != 0 {
+    word = candidates[left.trailing_zeros()]
+    (family, bit) = (family_of(word), u32(1) << rotation_of(word))
+    before = @rotations[family]
+    @rotations[family] = before & ~bit
+    @struck[count] = Strike { family, rotations: before }
+    closings = (closings <<% 1) +% u64((before ^ bit) == 0)
+    count += 1
+    left &= left - 1
+  }
+
+  @struck_count = count
+  while closings != 0 {
+    age = 63 - closings.leading_zeros()
+    @close(@struck[count - 1 - age].family)
+    closings ^= u64(1) << age
+  }
 }
 
 // Strikes all the words that have a piece, by going through every family with vectors.
