@@ -676,6 +676,7 @@ inline fn Board.expose(edit self, grid: Grid<w>, piece: Piece, newest: Candidate
 
 simd fn Board.expose_short(edit self, grid: Grid<w>, piece: Piece) {
   simd512.enable()
+  if @has_mark(grid, :shielded, grid.mirror(piece)) { return }  // Its words are all struck.
   @mark_long(grid)
   (first, count, backs) = short_span(grid, piece)
   @make_room(count * w)
