@@ -48,7 +48,7 @@ pub fn Code.of(take words: List<Word>, length: Length) -> Code {
   claim succeeds == is_code(old words, length)
   claim if succeeds { result.words == old words and result.length == length }
 
-  var seen = Set<Word>()
+  var seen = Set<[Colour]>()
   for index, word in words {
     if word.size != length { fail Flaw.wrong_length(index) }
     if not seen.add(word) { fail Flaw.repeated(index) }
@@ -69,7 +69,7 @@ fn clash_at(words: [Word], length: Length, offset: Size) -> Clash? {
   proved require every word in words { word.size == length }
   claim (result is none) == is_clear_at(words, offset)
 
-  var endings = Map<Word, Size>(), beginnings = Map<Word, Size>()
+  var endings = Map<[Colour], Size>(), beginnings = Map<[Colour], Size>()
   for index, word in words {
     invariant every done in words[..index] {
       endings.has(done[offset..]) and beginnings.has(done[..offset])

@@ -55,8 +55,6 @@ pub fn Key.start_word(self) -> read Word { @code.words[0] }
 // The letters' words, in the same order.
 pub fn Key.letter_words(self) -> [Word] { @code.words[1..@letters.size + 1] }
 
-pub fn Key.spare_words(self) -> [Word] { @code.words[@letters.size + 1..] }
-
 // The characters of a message. One that the key only has in the other case is changed to that.
 pub fn Key.letters_for(self, message: Str) -> List<Char> {
   message.char_list().map(typed => {

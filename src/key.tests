@@ -1,6 +1,8 @@
 import ./plain { words_of }
 import ./samples { small_key }
 
+fn Key.spare_words(self) -> [Word] { @code.words[@letters.size + 1..] }
+
 test "the first word is the start, and those after the letters are spare" {
   key = small_key()
   expect key.start_word() == [0, 0, 1]

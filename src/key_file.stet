@@ -10,20 +10,36 @@ pub data BadKey { reason: Text }
 type Meaning = start | letter(Char) | spare
 data Entry { line_number: Int, meaning: Meaning, word: Word }
 
+// Each column is as wide as its widest cell, and there are two spaces between columns.
 pub fn format(key: Key) -> Text {
-  var lines: List<List<Text>> = [line_of(key, "start", key.start_word())]
-  for index, word in key.letter_words() {
-    lines.push(line_of(key, label(key.letters[index]), word))
+  (names, words) = (key.palette.names, key.code.words)
+  name_widths = names.map(name => unicode.display_width(name))
+  var meaning_width = 0, widths = List.filled(key.code.length, 0)
+  for index, word in words {
+    meaning_width = max(meaning_width, unicode.display_width(meaning_of(key, index)))
+    for row, colour in word { widths[row] = max(widths[row], name_widths[colour]) }
   }
 
-  for word in key.spare_words() { lines.push(line_of(key, "spare", word)) }
-  "colours {key.palette.names.join(" ")}\n\n{unicode.format_table(lines, [])}"
+  var text = "colours {names.join(" ")}\n\n"
+  for index, word in words {
+    meaning = meaning_of(key, index)
+    text.add(meaning)
+    var padding = meaning_width - unicode.display_width(meaning)
+    for row, colour in word {
+      for _ in 0..padding + 2 { text.push(' ') }
+      text.add(names[colour])
+      padding = widths[row] - name_widths[colour]
+    }
+
+    text.push('\n')
+  }
+
+  text
 }
 
-fn line_of(key: Key, meaning: Str, word: Word) -> List<Text> {
-  var cells = key.palette.names_of(word)
-  cells.insert(0, meaning)
-  cells
+fn meaning_of(key: Key, word: Size) -> Text {
+  if word == 0 { return "start" }
+  if key.letters.get(word - 1) is some(letter) { label(letter) } else { "spare" }
 }
 
 // The words may come in any order, and are checked again, since they may have been edited.

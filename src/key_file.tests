@@ -1,3 +1,4 @@
+import ./key { text_of }
 import ./samples { small_key }
 
 const sample = """
@@ -15,6 +16,32 @@ const sample = """
 test "a key is written as a table, and read back" {
   expect format(small_key()) == sample
   expect format(parse(sample)) == sample
+}
+
+// The plain version, which makes a Text for every cell.
+fn plain_format(key: Key) -> Text {
+  var lines: List<List<Text>> = [plain_line(key, "start", key.start_word())]
+  for index, word in key.letter_words() {
+    lines.push(plain_line(key, label(key.letters[index]), word))
+  }
+
+  for word in key.code.words[key.letters.size + 1..] { lines.push(plain_line(key, "spare", word)) }
+  "colours {key.palette.names.join(" ")}\n\n{unicode.format_table(lines, [])}"
+}
+
+fn plain_line(key: Key, meaning: Str, word: Word) -> List<Text> {
+  var cells = key.palette.names_of(word)
+  cells.insert(0, meaning)
+  cells
+}
+
+test "its columns line up as a table's do, with any names" (name: List<Char>, letter: Char) {
+  odd = each("赤", "\u{301}", "🇫🇷", "❤\u{fe0f}", "light-blue")
+  var names: List<Text> = ["x{text_of(name.filter(c => unicode.is_printable(c)))}", odd, "y"]
+  names.swap(1, each(0..3))
+  palette = Palette.new(names) catch _ { return }
+  key = Key.new(palette, small_key().code, ['語', letter]) catch _ { return }
+  expect format(key) == plain_format(key)
 }
 
 test "a key with any letter is read back" (letter: Char) {
