@@ -99,7 +99,7 @@ pub fn Board.new(grid: Grid<w>) -> Board<w> {
   count = grid.family_count
   var board = Board<w> {
     chosen: [],
-    rotations: List.filled((count + 1).round_up(family_block), u32(0)),
+    rotations: List.filled(grid.padded_count(), u32(0)),
     order: List.filled_by(count + families_at_once, place => FamilyId(min(place, count))),
     places: List.filled_by(count, family => u32(family)),
     open_count: 0,
@@ -119,6 +119,12 @@ pub fn Board.new(grid: Grid<w>) -> Board<w> {
     closing: [],
   }
 
+  // Room that isn't used costs nothing, while a list that grows leaves its old blocks behind.
+  board.chosen.reserve(count)
+  board.checkpoints.reserve(count)
+  board.found.reserve(count * grid.length)
+  board.struck.reserve(count * grid.length)
+  board.marked.reserve(count)
   board.clear(grid)
   board
 }
@@ -308,7 +314,7 @@ inline fn Board.strike_found(edit self, grid: Grid<w>) {
 
 inline fn Board.strike(edit self, grid: Grid<w>, found: Bits) {
   if @struck.size <= @struck_count + 64 {
-    @struck.grow_to(2 * @struck_count + 65, Strike { family: 0, rotations: 0 })
+    @struck.grow_to(@struck_count + 256, Strike { family: 0, rotations: 0 })
   }
 
   // `closings` has a bit for each strike that took its family's last word, with the latest lowest.

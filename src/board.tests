@@ -1,6 +1,7 @@
 import random
 import sim
 import ./families { Families, WordId }
+import ./samples { family_with }
 import ./plain { passes_slow_check }
 import ./reference/board as reference
 
@@ -57,12 +58,12 @@ test "the live words are exactly those that could join the code" (shape: Shape, 
     live = joinable(families, chosen, refused)
     expect board.chosen.map(word => grid.id_of(word)) == chosen
     expect board.live_words(grid, families).sorted() == live
-    open = Set.of(live.map(word => families.family_of(word)))
+    open = Set.of(live.map(word => family_with(families, word)))
     expect board.order[..board.open_count].sorted() == open.keys().sorted()
     expect board.ceiling() == chosen.size + open.size
     for family in open {
       expect board.rotations[family].count_ones()
-        == live.count(word => families.family_of(word) == family)
+        == live.count(word => family_with(families, word) == family)
     }
   }
 }

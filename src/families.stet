@@ -21,8 +21,6 @@ pub TooManyWords is Shown {
   }
 }
 
-const no_family: FamilyId = u32.max_value()
-
 pub type Families {
   pub readonly colours: ColourCount,
   pub readonly length: Length,
@@ -30,7 +28,6 @@ pub type Families {
   pub readonly powers: List<u32>,
   // The words of each family in turn.
   members: List<WordId> = [],
-  family_by_word: List<FamilyId> = [],
 }
 
 pub fn Families.new(colours: ColourCount, length: Length) -> Families {
@@ -42,8 +39,8 @@ pub fn Families.new(colours: ColourCount, length: Length) -> Families {
   }
 
   var families = Families { colours, length, powers }
-  families.family_by_word.grow_to(word_count, no_family)
-  for word in 0..word_count {
+  families.members.reserve(word_count)
+  for word in 0..families.word_count() {
     if families.leads_family(WordId(word)) { families.add_family(WordId(word)) }
   }
 
@@ -52,7 +49,7 @@ pub fn Families.new(colours: ColourCount, length: Length) -> Families {
 
 pub fn Families.count(self) -> Size { @members.size / @length }
 
-pub fn Families.word_count(self) -> Size { @family_by_word.size }
+pub fn Families.word_count(self) -> Size { @powers[@length] }
 
 // Every word of every family.
 pub fn Families.candidates(self) -> [WordId] { @members }
@@ -61,9 +58,6 @@ pub inline fn Families.words_in(self, family: FamilyId) -> [WordId] {
   start = Int(family) * @length
   @members[start..start + @length]
 }
-
-// The word has to be a candidate.
-pub inline fn Families.family_of(self, word: WordId) -> FamilyId { @family_by_word[word] }
 
 pub fn Families.spell(self, word: WordId) -> Word {
   List.filled_by(@length, row => Colour(Int(word / @powers[@length - 1 - row]) % @colours))
@@ -85,10 +79,5 @@ fn Families.leads_family(self, word: WordId) -> Bool {
 }
 
 fn Families.add_family(edit self, leader: WordId) {
-  family = FamilyId(@count())
-  for rows in 0..@length {
-    word = @rotated(leader, rows)
-    @members.push(word)
-    @family_by_word[word] = family
-  }
+  for rows in 0..@length { @members.push(@rotated(leader, rows)) }
 }

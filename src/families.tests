@@ -1,3 +1,4 @@
+import ./samples { family_with }
 import ./plain { words_of }
 
 fn family_count(colours: ColourCount, length: Length) -> Int {
@@ -17,7 +18,7 @@ test family_count {
 
 test "a family is the rotations of one word" {
   families = Families.new(3, 4)
-  family = families.family_of(1 * 27 + 2 * 9)
+  family = family_with(families, 1 * 27 + 2 * 9)
   expect families.words_in(family).map(word => families.spell(word))
     == words_of("0012 0120 1200 2001")
 }
@@ -34,7 +35,7 @@ test "every word that doesn't repeat itself is in exactly one family" {
 
     expect families.candidates().count(other => other == id) == if repeats { 0 } else { 1 }
     if not repeats {
-      expect families.words_in(families.family_of(WordId(id))).has(WordId(id))
+      expect families.words_in(family_with(families, WordId(id))).has(WordId(id))
     }
   }
 }

@@ -87,6 +87,11 @@ pub fn Grid.new(families: Families) -> Grid<w> {
     masks_start: [],
   }
 
+  grid.fronts.reserve(5 * middle * families.count())
+  if grid.has_masks() {
+    grid.masks.reserve(2 * Int(families.powers[..middle].sum()) * grid.padded_count())
+  }
+
   for family in 0..families.count() { grid.add_family(family, families.words_in(FamilyId(family))) }
   for rows in 0..=middle {
     for end in End.all {
@@ -134,7 +139,7 @@ fn Grid.add_pieces(edit self, end: End, rows: Rows) {
 }
 
 fn Grid.add_masks(edit self, end: End, rows: Rows) {
-  (start, size) = (@masks.size, @family_count.round_up(family_block))
+  (start, size) = (@masks.size, @padded_count())
   step = if end is :head { Int(@powers[@middle - rows]) } else { 1 }
   for half in 0..64 * w {
     @masks_start.push(u32(start + half / step % Int(@powers[rows]) * size))
@@ -149,12 +154,15 @@ fn Grid.add_masks(edit self, end: End, rows: Rows) {
   }
 }
 
+// There's always at least one family past the real ones.
+pub inline fn Grid.padded_count(self) -> Size { (@family_count + 1).round_up(family_block) }
+
 pub inline fn Grid.has_masks(self) -> Bool { @family_count <= most_families_to_mask }
 
 // For each family, the rotations that have a piece that's shorter than a half.
 pub inline fn Grid.masks_for(self, piece: Piece) -> [u16] {
   start = Int(@masks_start[@piece_index(piece.end, piece.rows, @near(piece.word, piece.end))])
-  @masks[start..start + @family_count.round_up(family_block)]
+  @masks[start..start + @padded_count()]
 }
 
 // Fills a word with copies of a piece, starting from the piece's own end.

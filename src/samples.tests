@@ -1,4 +1,5 @@
 import ./code { Code }
+import ./families { Families, FamilyId, WordId }
 import ./key { Key }
 import ./palette { Palette }
 import ./plain { words_of }
@@ -7,4 +8,8 @@ import ./plain { words_of }
 pub fn small_key() -> Key {
   code = Code.of(words_of("001 002 101 102 112 202"), 3)
   Key.new(Palette.new(["red", "white", "blue"]), code, "AB é".char_list())
+}
+
+pub fn family_with(families: Families, word: WordId) -> FamilyId {
+  FamilyId((families.candidates().find(word) else panic("it's in no family")) / families.length)
 }

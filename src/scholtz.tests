@@ -1,8 +1,9 @@
+import ./samples { family_with }
 import ./plain { passes_slow_check }
 
 test "it picks one word from each family" {
   families = Families.new(each(2, 3), each(1..=6))
-  expect picks(families).map(word => families.family_of(word))
+  expect picks(families).map(word => family_with(families, word))
     == List.filled_by(families.count(), family => FamilyId(family))
 }
 

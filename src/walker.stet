@@ -20,7 +20,10 @@ pub type Walker<w> {
 }
 
 pub fn Walker.new(grid: Grid<w>, start: [Candidate], seed: Int) -> Walker<w> {
-  Walker { best: start, current: start, board: Board.new(grid), rng: random.new(seed) }
+  var walker = Walker { best: start, current: start, board: Board.new(grid), rng: random.new(seed) }
+  walker.best.reserve(grid.family_count)
+  walker.current.reserve(grid.family_count)
+  walker
 }
 
 // Rebuilds the code once, around a random word. This uses at least one choice.
@@ -47,10 +50,16 @@ pub fn Walker.step(edit self, grid: Grid<w>, edit budget: Budget) {
   var share: Budget = min(budget, Int(@board.open_count) + spare_choices)
   budget -= share
   while backtrack.advance(edit @board, grid, to_beat, edit share) is :better {
-    @current = @board.chosen
+    overwrite(edit @current, @board.chosen)
     to_beat = @current.size
   }
 
   budget += share
-  if @current.size > @best.size { @best = @current }
+  if @current.size > @best.size { overwrite(edit @best, @current) }
+}
+
+// This keeps the list's memory, where an assignment would allocate more.
+fn overwrite(edit code: List<Candidate>, words: [Candidate]) {
+  code.clear()
+  code.extend(words)
 }

@@ -7,11 +7,16 @@ import ../families { Families, FamilyId, WordId }
 import ./pieces { PieceId, Pieces, mirror }
 
 // The tables that never change, which all boards share.
-pub data Puzzle { families: Families, pieces: Pieces }
+pub data Puzzle { families: Families, pieces: Pieces, family_by_word: List<FamilyId> }
 
 pub fn Puzzle.new(take families: Families) -> Puzzle {
   pieces = Pieces.new(families)
-  Puzzle { families, pieces }
+  var family_by_word = List.filled(families.word_count(), FamilyId(0))
+  for index, word in families.candidates() {
+    family_by_word[word] = FamilyId(index / families.length)
+  }
+
+  Puzzle { families, pieces, family_by_word }
 }
 
 type WordState = struck | live | chosen
@@ -74,7 +79,7 @@ pub fn Board.choose(edit self, puzzle: Puzzle, word: WordId) {
     open_count: @open_count,
   })
 
-  for rotation in puzzle.families.words_in(puzzle.families.family_of(word)) {
+  for rotation in puzzle.families.words_in(puzzle.family_by_word[word]) {
     @strike(puzzle, rotation)
   }
 
@@ -94,7 +99,7 @@ pub fn Board.undo(edit self, puzzle: Puzzle) -> WordId {
   checkpoint = @checkpoints.pop() else panic("there's no choice to undo")
   for word in @struck[checkpoint.struck..] {
     @words[word] = :live
-    @live_counts[puzzle.families.family_of(word)] += 1
+    @live_counts[puzzle.family_by_word[word]] += 1
   }
 
   for piece in @marked[checkpoint.marked..] { @pieces[piece] = :free }
@@ -109,7 +114,7 @@ pub inline fn Board.strike(edit self, puzzle: Puzzle, word: WordId) {
   if not @is_live(word) { return }
   @words[word] = :struck
   @struck.push(word)
-  family = puzzle.families.family_of(word)
+  family = puzzle.family_by_word[word]
   @live_counts[family] -= 1
   if @live_counts[family] == 0 { @close(family) }
 }
