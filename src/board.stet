@@ -404,6 +404,7 @@ inline fn Board.make_room(edit self, extra: Size) {
 // Notes any of these words that may be live in one u64 of the grid.
 inline fn Board.find(edit self, at: Int, words: u64) {
   bits = @lines[at] & words
+  if w > 2 and bits == 0 { return }  // Most of a wide line is empty, so this is well predicted.
   @lines[at] ^= bits
   @found[@found_count] = Bits { at: u32(at), bits }
   @found_count += Int(bits != 0)
@@ -509,6 +510,12 @@ inline fn Board.cut_unevenly(
   is_exposed = @bit_in(@marks(:exposed, end, rows), own)
   is_mirror_exposed = @bit_in(@marks(:exposed, other, rows), far)
   if is_exposed & is_mirror_exposed != 0 {
+    if w > 2 {
+      var any: u64 = 0
+      for k in 0..w { any |= @lines[line + k] & words[k] }
+      if any == 0 { return }
+    }
+
     for k in 0..w { @find(line + k, words[k] & ~@lines[banned + k]) }
     return
   }
