@@ -25,7 +25,8 @@ type HalfCount = Int where 0 <= it <= 1 << most_middle
 // Lists with an item for each family are padded to a multiple of this, so vectors can cover them.
 pub const family_block = 32
 
-// Past this, going through every family is slower than finding a piece's words in the grid.
+// Masks are for the exhaustive worker, which shields short pieces over and over, and only runs on a
+// small puzzle. Those have at most 12 rows, so a mask fits in a u16.
 const most_families_to_mask = 1000
 
 pub type End = head | tail
@@ -43,6 +44,7 @@ pub type Grid<w> {
   pub readonly powers: List<u32>,
   // Every candidate's two cells are set.
   pub readonly full: List<u64>,
+  // The word in each cell.
   pub readonly candidates: List<Candidate>,
   // For each family, the front of each rotation, going two and a half times around.
   fronts: List<Half>,
@@ -217,8 +219,8 @@ pub inline fn Grid.first_half_like(self, end: End, rows: Rows, half: Half) -> Ha
   @first_alike[@piece_index(end, rows, half)]
 }
 
-// The one word with this piece whose partner is mirrored in the word itself. It's made by repeating
-// the piece, as 0100 is from the head 010.
+// A piece's *echo* is the one word with it whose partner is mirrored in the word itself. It's made
+// by repeating the piece, as 0100 is from the head 010.
 pub inline fn Grid.short_echo(self, piece: Piece) -> Cell {
   @echoes[@piece_index(piece.end, piece.rows, @near(piece.word, piece.end))]
 }

@@ -57,6 +57,7 @@ pub fn find_code(families: Families, budget: Budget) -> Finding {
 // Turns Scholtz's picks into the best code that it can find. Returns true if the backtracking has
 // shown that no code is larger.
 fn search_even(families: Families, edit words: List<WordId>, edit budget: Budget) -> Bool {
+  // Each width has its own copy of the board's code, so there are only a few.
   match families.powers[families.length / 2] {
     0..=64 => search_grid(Grid<1>.new(families), edit words, edit budget)
     65..=128 => search_grid(Grid<2>.new(families), edit words, edit budget)
