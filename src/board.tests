@@ -68,21 +68,28 @@ test "the live words are exactly those that could join the code" (shape: Shape, 
   }
 }
 
-// Makes random choices, takes back some of those after the first, and now and then starts again.
+// Makes random choices and takes some back. Now and then it makes them final, or starts again.
 fn follow_reference<w>(grid: Grid<w>, families: Families, seed: Int) {
   puzzle = reference.Puzzle.new(families)
   var rng = random.new(seed), board = Board.new(grid), model = reference.Board.new(puzzle)
+  undo_chance = rng.float() / 2.0
   for _ in 0..300 {
-    if rng.below(150) == 0 {
+    if rng.below(100) == 0 {
       board.clear(grid)
       while not model.chosen.is_empty() { _ = model.undo(puzzle) }
-    } else if board.chosen.size > 1 and (board.open_count == 0 or rng.below(4) == 0) {
+    } else if rng.below(100) == 0 {
+      board.settle()
+      board.tidy(grid)
+    } else if board.can_undo() and (board.open_count == 0 or rng.chance(undo_chance)) {
+      // The reference can't start again after a strike that comes before any choice.
+      if board.chosen.size == 1 { continue }
       board.reject(grid)
       tried = model.undo(puzzle)
       model.strike(puzzle, tried)
     } else {
-      family = rng.choice(model.open_families()) else return
-      word = rng.choice(families.words_in(family).filter(word => model.is_live(word))) else return
+      family = rng.choice(model.open_families()) else continue
+      word = rng.choice(families.words_in(family).filter(word => model.is_live(word)))
+        else panic("an open family has a live word")
       board.choose(grid, grid.candidate_of(word))
       model.choose(puzzle, word)
     }
@@ -100,7 +107,18 @@ test "its families close in the same order as the reference's" (seed: u32) {
   follow_reference(Grid<1>.new(families), families, seed)
 }
 
-test "so they do when a line takes several u64s" {
+test "so they do when a line takes several u64s" (seed: u32) {
+  set_time_limit(120s)
+  (colours, length) = sim.one_of([(70, 2), (9, 4), (5, 6), (3, 8), (2, 14)])
+  families = Families.new(colours, length)
+  match Sim.below(3) {
+    0 => follow_reference(Grid<2>.new(families), families, seed)
+    1 => follow_reference(Grid<8>.new(families), families, seed)
+    else => follow_reference(Grid<32>.new(families), families, seed)
+  }
+}
+
+test "so they do at each size that needs wider lines, with a fixed seed" {
   (colours, length) = each((70, 2), (9, 4), (3, 8), (2, 14))
   families = Families.new(colours, length)
   follow_reference(Grid<2>.new(families), families, 1)
