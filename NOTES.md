@@ -3,7 +3,7 @@
 ## Open questions
 - SPEC.md doesn't say what to do when a code has fewer words than the alphabet has letters. Each letter gets one word, so that all letters take the same number of rows, and a small code has only some of them.
 - SPEC.md doesn't give the budget's unit. It's counted in choices and not in seconds, so that the same command always gives the same key.
-- SPEC.md gives no largest size. The search has tables of every possible word, so it refuses more than 4,194,304 of them (colours to the power of rows), which take about 500 MB.
+- SPEC.md gives no largest size. The search has tables of every possible word, so it refuses more than 4,194,304 of them (colours to the power of rows), which take up to about 500 MB.
 
 ## Rules that must always hold
 1. No word of a code that I'm offered appears across two of its words laid end to end.

@@ -89,7 +89,7 @@ pub fn Grid.new(families: Families) -> Grid<w> {
     masks_start: [],
   }
 
-  grid.fronts.reserve(5 * middle * families.count())
+  grid.fronts.reserve(families.candidates().size * 5 / 2)
   if grid.has_masks() {
     grid.masks.reserve(2 * Int(families.powers[..middle].sum()) * grid.padded_count())
   }
