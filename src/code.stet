@@ -25,6 +25,21 @@ pub spec fn is_code(words: [Word], length: Int) -> Bool {
     and is_comma_free(words, length)
 }
 
+// Says that no code of this length in these colours has more than `size` words.
+pub spec fn is_upper_bound(size: Int, colours: Int, length: Int) -> Bool {
+  every words: List<Word> {
+    if is_code_in(words, colours, length) { words.size <= size }
+  }
+}
+
+pub spec fn is_code_in(words: [Word], colours: Int, length: Int) -> Bool {
+  is_code(words, length) and every word in words { uses_only(word, colours) }
+}
+
+pub spec fn uses_only(word: [Colour], colours: Int) -> Bool {
+  every colour in word { colour < colours }
+}
+
 // The slow check, of all pairs at all offsets.
 pub spec fn is_comma_free(words: [Word], length: Int) -> Bool {
   every offset in 1..length { is_clear_at(words, offset) }

@@ -3,8 +3,8 @@
 // there's none. They only meet between rounds, so the answer is the same on any number of cores.
 import ./backtrack { Budget }
 import ./board { Board }
-import ./code { Code }
-import ./families { Families, WordId }
+import ./code { Code, is_code_in, is_upper_bound }
+import ./families { Families, WordId, count_is_upper_bound }
 import ./grid { Candidate, Grid }
 import ./scholtz
 import ./walker { Walker }
@@ -31,6 +31,11 @@ type Method<w> = walk(Walker<w>) | exhaust(Exhaustive<w>)
 type Exhaustive<w> { board: Board<w>, best: List<Candidate> = [], is_finished: Bool = false }
 
 pub fn find_code(families: Families, budget: Budget) -> Finding {
+  claim is_code_in(result.code.words, families.colours, families.length)
+  claim if result.verdict is :every_family {
+    is_upper_bound(result.code.words.size, families.colours, families.length)
+  }
+
   var left: Budget = budget, best = scholtz.picks(families), is_exhausted = false
   if families.length % 2 == 1 {
     // No picks clash, so there's nothing to search for.
@@ -41,6 +46,7 @@ pub fn find_code(families: Families, budget: Budget) -> Finding {
   }
 
   words = best.sorted().map(word => families.spell(word))
+  proof count_is_upper_bound(families)
   Finding {
     code: Code.of(words, families.length) catch _ { panic("the search chose words that clash") },
     verdict: if best.size == families.count() {
