@@ -124,6 +124,13 @@ pub fn Families.spell(self, word: WordId) -> Word {
   List.filled_by(@length, row => Colour(Int(word / @powers[@length - 1 - row]) % @colours))
 }
 
+// The words of each family, in the order of their rotations.
+pub fn Families.spell_all(self) -> List<List<Word>> {
+  claim @is_listed_by(result)
+
+  List.filled_by(@count(), family => @words_in(FamilyId(family)).map(word => @spell(word)))
+}
+
 // Moves the word's first rows to its end.
 fn rotated(powers: [u32], length: Length, word: WordId, rows: Size) -> WordId {
   rest = powers[length - rows]

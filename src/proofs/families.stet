@@ -262,3 +262,24 @@ proof fn same_family(families: Families, words: [Word], a: [Colour], b: [Colour]
   apart = if rows < a.size { rows } else { rows - a.size }
   if apart > 0 { no_rotation(words, a, apart) }
 }
+
+pub spec fn Families.is_listed_by(self, listing: [List<Word>]) -> Bool {
+  listing.size == @count() and every family, words in listing {
+    words.size == @length
+      and every rows, word in words { @spells(member(@members, @length, family, rows), word) }
+  }
+}
+
+// Each word of a code is listed, in its own family and at its own rotation.
+pub proof fn is_listed(families: Families, listing: [List<Word>], words: [Word], word: [Colour]) {
+  require families.is_listed_by(listing)
+  require is_code_in(words, families.colours, families.length), words.has(word)
+  claim 0 <= families.family_of(word) < listing.size
+  claim 0 <= families.rotation_of(word) < families.length
+  claim listing[families.family_of(word)][families.rotation_of(word)] == word
+
+  index_splits(families.leaders.size, 0, families.length)
+  has_family(families, words, word)
+  number_rotates(families, families.leader_of(word), families.rotation_of(word))
+  number_spells(families, word)
+}
