@@ -5,8 +5,8 @@ import system
 import terminal
 import ./bracelet { Misreading }
 import ./chart
-import ./code { Colour, Length }
-import ./families { Families }
+import ./code { Colour, Length, is_upper_bound }
+import ./families { Families, count_is_upper_bound }
 import ./key { Key }
 import ./key_file
 import ./palette { Palette }
@@ -64,6 +64,13 @@ fn run(command: Command) {
 }
 
 fn design(colours: List<Text>, options: Design) {
+  // What's said about larger codes is true of the colours and the length that were asked for.
+  claim before summary(finding, family_count) {
+    is_upper_bound(family_count, colours.size, options.length)
+      and (finding.verdict is :unproved
+        or is_upper_bound(finding.code.words.size, colours.size, options.length))
+  }
+
   palette = Palette.new(colours) catch e { fail Failure { problem: :bad_input, message: "{e}" } }
   families = Families.new(palette.names.size, options.length) catch e {
     fail Failure { problem: :bad_input, message: "{e}" }
@@ -77,6 +84,7 @@ fn design(colours: List<Text>, options: Design) {
   }
 
   finding = search.find_code(families, options.budget)
+  proof count_is_upper_bound(families)
   io.print_error(summary(finding, families.count()))
 
   letters = if options.letters is some(text) {

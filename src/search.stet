@@ -1,6 +1,7 @@
 // The whole search. It starts from Scholtz's picks. If those leave a family out, walkers look for a
 // larger code, while in a small puzzle one worker backtracks through every code, to show that
 // there's none. They only meet between rounds, so the answer is the same on any number of cores.
+import ./audit
 import ./backtrack { Budget }
 import ./board { Board }
 import ./code { Code, is_code_in, is_upper_bound }
@@ -11,7 +12,7 @@ import ./walker { Walker }
 
 pub type Verdict =
   | every_family  // It's the largest, since it has a word from each family.
-  | exhausted     // It's the largest, since the backtracking ended without a larger one.
+  | exhausted     // It's the largest, since the backtracking ended, and the audit agreed.
   | unproved
 
 pub data Finding { code: Code, verdict: Verdict, choices: Int }
@@ -32,7 +33,7 @@ type Exhaustive<w> { board: Board<w>, best: List<Candidate> = [], is_finished: B
 
 pub fn find_code(families: Families, budget: Budget) -> Finding {
   claim is_code_in(result.code.words, families.colours, families.length)
-  claim if result.verdict is :every_family {
+  claim if result.verdict is not :unproved {
     is_upper_bound(result.code.words.size, families.colours, families.length)
   }
 
@@ -46,18 +47,25 @@ pub fn find_code(families: Families, budget: Budget) -> Finding {
   }
 
   words = best.sorted().map(word => families.spell(word))
-  proof count_is_upper_bound(families)
   Finding {
     code: Code.of(words, families.length) catch _ { panic("the search chose words that clash") },
-    verdict: if best.size == families.count() {
-      :every_family
-    } else if is_exhausted {
-      :exhausted
-    } else {
-      :unproved
-    },
+    verdict: verdict_on(families, best.size, is_exhausted),
     choices: budget - left,
   }
+}
+
+// The backtracking isn't proved, and one wrongly struck word would make it end too soon. So its
+// ending is only a reason to ask the audit.
+fn verdict_on(families: Families, size: Size, is_exhausted: Bool) -> Verdict {
+  claim (result is not :unproved) == (size == families.count() or is_exhausted)
+  claim (result is :every_family) == (size == families.count())
+  claim if result is not :unproved { is_upper_bound(size, families.colours, families.length) }
+
+  proof count_is_upper_bound(families)
+  if size == families.count() { return :every_family }
+  if not is_exhausted { return :unproved }
+  if not audit.confirms(families, size) { panic("the backtracking missed a larger code") }
+  :exhausted
 }
 
 // Turns Scholtz's picks into the best code that it can find. Returns true if the backtracking has

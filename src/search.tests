@@ -1,4 +1,5 @@
 import sim
+import tasks
 import ./plain { all_words, largest_size, passes_slow_check }
 import ./reference/search as reference
 
@@ -33,6 +34,13 @@ test "whatever the budget, a code is only called the largest if it is" (budget: 
   } else {
     expect finding.code.words.size == largest
   }
+}
+
+test "backtracking that ends too soon gives no verdict" {
+  families = Families.new(6, 2)
+  expect verdict_on(families, 12, true) == :exhausted
+  sim.allow_panics(1)
+  expect tasks.isolated(() => verdict_on(families, 11, true)) fails tasks.StopReport { .. }
 }
 
 test "it agrees with trying every set of words" {
