@@ -21,6 +21,9 @@ pub simd fn advance<w>(
   to_beat: Int,
   edit budget: Budget,
 ) -> Outcome {
+  claim board.tally.choices + budget == old board.tally.choices + old budget
+  claim budget <= old budget
+
   simd512.enable()
   loop {
     if board.ceiling() <= to_beat {
@@ -43,6 +46,9 @@ pub simd fn choose_greedily<w>(
   words: [Candidate],
   edit budget: Budget,
 ) {
+  claim board.tally.choices + budget == old board.tally.choices + old budget
+  claim budget <= old budget
+
   simd512.enable()
   for word in words {
     if budget == 0 { return }

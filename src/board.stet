@@ -43,8 +43,12 @@ data Checkpoint {
   halves: u32,
 }
 
+// What a board has done since it was made, for the claims about the search.
+pub spec data Tally { choices: Int }
+
 pub type Board<w> {
   pub readonly chosen: List<Candidate>,
+  pub readonly tally: ProofOnly<Tally>,
 
   // For each family, a bit for each rotation that's live. This and `order` end with families that
   // have no words, so that vectors can read past the real ones.
@@ -89,9 +93,12 @@ pub type Board<w> {
 }
 
 pub fn Board.new(grid: Grid<w>) -> Board<w> {
+  claim result.tally.choices == 0
+
   count = grid.family_count
   var board = Board<w> {
     chosen: [],
+    tally: proof_only(Tally { choices: 0 }),
     rotations: List.filled(grid.padded_count(), u32(0)),
     order: List.filled_by(count + families_at_once, place => FamilyId(min(place, count))),
     places: List.filled_by(count, family => u32(family)),
@@ -219,6 +226,8 @@ inline fn gather(rotations: [u32], families: [FamilyId]) -> [u32; families_at_on
 
 pub inline fn Board.choose(edit self, grid: Grid<w>, word: Candidate) {
   require @is_live(word)
+  claim @chosen == old @chosen + [word]
+  claim @tally.choices == old @tally.choices + 1
 
   fronts = grid.fronts_from(word)
   (front, back) = (fronts[0], fronts[grid.middle])
@@ -243,6 +252,7 @@ pub inline fn Board.choose(edit self, grid: Grid<w>, word: Candidate) {
   for rows in reverse 1..grid.middle { @cut_unevenly(grid, word, fronts, :tail, rows) }
   @strike_found(grid)
   @chosen.push(word)
+  @tally = proof_only(Tally { choices: @tally.choices + 1 })
 }
 
 // Takes back the latest choice and all that's been struck out since, but leaves its word struck.

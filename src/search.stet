@@ -3,7 +3,7 @@
 // there's none. They only meet between rounds, so the answer is the same on any number of cores.
 import ./audit
 import ./backtrack { Budget }
-import ./board { Board }
+import ./board { Board, Tally }
 import ./code { Code, is_code_in, is_upper_bound }
 import ./families { Families, WordId, count_is_upper_bound }
 import ./grid { Candidate, Grid }
@@ -15,7 +15,8 @@ pub type Verdict =
   | exhausted     // It's the largest, since the backtracking ended, and the audit agreed.
   | unproved
 
-pub data Finding { code: Code, verdict: Verdict, choices: Int }
+// The tally is of all the boards together.
+pub data Finding { code: Code, verdict: Verdict, choices: Int, tally: ProofOnly<Tally> }
 
 const worker_count = 4
 
@@ -32,25 +33,36 @@ type Method<w> = walk(Walker<w>) | exhaust(Exhaustive<w>)
 type Exhaustive<w> { board: Board<w>, best: List<Candidate> = [], is_finished: Bool = false }
 
 pub fn find_code(families: Families, budget: Budget) -> Finding {
+  // It makes no more choices than the budget allows, and says how many it made.
+  claim result.choices == result.tally.choices and result.choices <= budget
+
+  // It only gives up when the budget has run out.
+  claim if result.verdict is :unproved { result.choices == budget }
+
+  // The code is comma-free and in these colours, and it's only called the largest if it is.
   claim is_code_in(result.code.words, families.colours, families.length)
   claim if result.verdict is not :unproved {
     is_upper_bound(result.code.words.size, families.colours, families.length)
   }
 
   var left: Budget = budget, best = scholtz.picks(families), is_exhausted = false
+  var tally: ProofOnly<Tally> = proof_only(Tally { choices: 0 })
   if families.length % 2 == 1 {
     // No picks clash, so there's nothing to search for.
     best.truncate(budget)
     left -= best.size
+    tally = proof_only(Tally { choices: best.size })
   } else {
-    is_exhausted = search_even(families, edit best, edit left)
+    is_exhausted = search_even(families, edit best, edit left, edit tally)
   }
 
   words = best.sorted().map(word => families.spell(word))
+  proof count_is_upper_bound(families)
   Finding {
     code: Code.of(words, families.length) catch _ { panic("the search chose words that clash") },
     verdict: verdict_on(families, best.size, is_exhausted),
     choices: budget - left,
+    tally,
   }
 }
 
@@ -70,54 +82,93 @@ fn verdict_on(families: Families, size: Size, is_exhausted: Bool) -> Verdict {
 
 // Turns Scholtz's picks into the best code that it can find. Returns true if the backtracking has
 // shown that no code is larger.
-fn search_even(families: Families, edit words: List<WordId>, edit budget: Budget) -> Bool {
+fn search_even(
+  families: Families,
+  edit words: List<WordId>,
+  edit budget: Budget,
+  edit tally: ProofOnly<Tally>,
+) -> Bool {
+  claim tally.choices + budget == old tally.choices + old budget
+  claim result or budget == 0 or words.size >= families.count()
+
   // Each width has its own copy of the board's code, so there are only a few.
   match families.powers[families.length / 2] {
-    0..=64 => search_grid(Grid<1>.new(families), edit words, edit budget)
-    65..=128 => search_grid(Grid<2>.new(families), edit words, edit budget)
-    129..=512 => search_grid(Grid<8>.new(families), edit words, edit budget)
-    else => search_grid(Grid<32>.new(families), edit words, edit budget)
+    0..=64 => search_grid(Grid<1>.new(families), edit words, edit budget, edit tally)
+    65..=128 => search_grid(Grid<2>.new(families), edit words, edit budget, edit tally)
+    129..=512 => search_grid(Grid<8>.new(families), edit words, edit budget, edit tally)
+    else => search_grid(Grid<32>.new(families), edit words, edit budget, edit tally)
   }
 }
 
-fn search_grid<w>(grid: Grid<w>, edit words: List<WordId>, edit budget: Budget) -> Bool {
-  var best = first_code(grid, words.map(word => grid.candidate_of(word)), edit budget)
-  is_exhausted =
-    best.size < grid.family_count and budget > 0 and improve(grid, edit best, edit budget)
+fn search_grid<w>(
+  grid: Grid<w>,
+  edit words: List<WordId>,
+  edit budget: Budget,
+  edit tally: ProofOnly<Tally>,
+) -> Bool {
+  claim tally.choices + budget == old tally.choices + old budget
+  claim result or budget == 0 or words.size >= grid.family_count
+
+  var best = first_code(grid, words.map(word => grid.candidate_of(word)), edit budget, edit tally)
+  is_exhausted = best.size < grid.family_count
+    and budget > 0
+    and improve(grid, edit best, edit budget, edit tally)
   words = best.map(word => grid.id_of(word))
   is_exhausted
 }
 
-fn first_code<w>(grid: Grid<w>, picks: [Candidate], edit budget: Budget) -> List<Candidate> {
+fn first_code<w>(
+  grid: Grid<w>,
+  picks: [Candidate],
+  edit budget: Budget,
+  edit tally: ProofOnly<Tally>,
+) -> List<Candidate> {
   var board = Board.new(grid)
   backtrack.choose_greedily(edit board, grid, picks, edit budget)
+  tally = proof_only(Tally { choices: tally.choices + board.tally.choices })
   board.chosen
 }
 
 // Returns true if the backtracking has shown that no code is larger than `best`.
-fn improve<w>(grid: Grid<w>, edit best: List<Candidate>, edit budget: Budget) -> Bool {
+fn improve<w>(
+  grid: Grid<w>,
+  edit best: List<Candidate>,
+  edit budget: Budget,
+  edit tally: ProofOnly<Tally>,
+) -> Bool {
+  claim tally.choices + budget == old tally.choices + old budget
+  claim result or budget == 0 or best.size >= grid.family_count
+
   var workers = List.filled_by(worker_count, index => Worker {
     method: method_for(index, grid, best),
     budget: budget / worker_count + Int(index < budget % worker_count),
   })
 
-  var round = first_round
-  while budget > 0 and best.size < grid.family_count {
-    to_beat = best.size
-    workers.parallel_each((_, edit worker) => worker.work(grid, round, to_beat))
+  var round = first_round, is_exhausted = false
+  while not is_exhausted and budget > 0 and best.size < grid.family_count {
+    invariant workers.size == worker_count
+    invariant workers.sum(worker => worker.budget) == budget
+    invariant workers.sum(worker => worker.tally().choices) + budget == old budget
+
+    run_round(edit workers, grid, round, best.size)
     budget = workers.sum(worker => worker.budget)
     for worker in workers {
       if worker.best().size > best.size { best = worker.best() }
     }
 
-    if workers.any(worker => worker.method is :exhaust(search) and search.is_finished) {
-      return true
-    }
-
+    is_exhausted = workers.any(worker => worker.method is :exhaust(search) and search.is_finished)
     round = min(2 * round, longest_round)
   }
 
-  false
+  tally =
+    proof_only(Tally { choices: tally.choices + workers.sum(worker => worker.tally().choices) })
+  is_exhausted
+}
+
+fn run_round<w>(edit workers: [Worker<w>], grid: Grid<w>, round: Budget, to_beat: Int) {
+  claim every at, worker in workers { worker.allowance() == (old workers)[at].allowance() }
+
+  workers.parallel_each((_, edit worker) => worker.work(grid, round, to_beat))
 }
 
 fn method_for<w>(worker: Int, grid: Grid<w>, start: [Candidate]) -> Method<w> {
@@ -128,7 +179,19 @@ fn method_for<w>(worker: Int, grid: Grid<w>, start: [Candidate]) -> Method<w> {
   }
 }
 
+spec fn Worker.tally(self) -> Tally {
+  match @method {
+    :walk(walker) => walker.tally()
+    :exhaust(search) => search.board.tally
+  }
+}
+
+// The part of the budget that the worker was given.
+spec fn Worker.allowance(self) -> Int { @tally().choices + @budget }
+
 fn Worker.work(edit self, grid: Grid<w>, round: Budget, to_beat: Int) {
+  claim @allowance() == (old self).allowance()
+
   var share: Budget = min(round, @budget)
   match edit @method {
     // A walker finishes its step, even if that runs past the end of the round.
@@ -152,6 +215,8 @@ fn Worker.best(self) -> [Candidate] {
 }
 
 fn Exhaustive.resume(edit self, grid: Grid<w>, to_beat: Int, edit budget: Budget) {
+  claim @board.tally.choices + budget == old @board.tally.choices + old budget
+
   loop {
     match backtrack.advance(edit @board, grid, max(to_beat, @best.size), edit budget) {
       :better => @best = @board.chosen

@@ -3,7 +3,7 @@
 // away and backtracks briefly to rebuild it. That finds far larger codes, but proves nothing.
 import random
 import ./backtrack { Budget }
-import ./board { Board }
+import ./board { Board, Tally }
 import ./grid { Candidate, Grid, candidate }
 
 // These were tuned on 4 to 12 rows. A quarter of a code is enough to strike out most of what
@@ -19,7 +19,11 @@ pub type Walker<w> {
   rng: random.Rng,
 }
 
+pub spec fn Walker.tally(self) -> Tally { @board.tally }
+
 pub fn Walker.new(grid: Grid<w>, start: [Candidate], seed: Int) -> Walker<w> {
+  claim result.tally().choices == 0
+
   var walker = Walker { best: start, current: start, board: Board.new(grid), rng: random.new(seed) }
   walker.best.reserve(grid.family_count)
   walker.current.reserve(grid.family_count)
@@ -29,6 +33,7 @@ pub fn Walker.new(grid: Grid<w>, start: [Candidate], seed: Int) -> Walker<w> {
 // Rebuilds the code once, around a random word. This uses at least one choice.
 pub fn Walker.step(edit self, grid: Grid<w>, edit budget: Budget) {
   require budget > 0
+  claim @tally().choices + budget == (old self).tally().choices + old budget
 
   @board.clear(grid)
   pick = @rng.below(grid.family_count * grid.length)
