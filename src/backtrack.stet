@@ -24,8 +24,16 @@ pub simd fn advance<w>(
   claim board.tally.choices + budget == old board.tally.choices + old budget
   claim budget <= old budget
 
+  // A code that beats the number is never undone without being reported.
+  claim (result is :better) == (board.chosen.size > to_beat)
+  claim old board.chosen.size <= max(to_beat, board.chosen.size)
+  claim board.tally.largest <= max(old board.tally.largest, max(to_beat, board.chosen.size))
+
   simd512.enable()
   loop {
+    invariant old board.chosen.size <= max(to_beat, board.chosen.size)
+    invariant board.tally.largest <= max(old board.tally.largest, max(to_beat, board.chosen.size))
+
     if board.ceiling() <= to_beat {
       if not board.can_undo() { return :exhausted }
       board.reject(grid)
@@ -48,6 +56,8 @@ pub simd fn choose_greedily<w>(
 ) {
   claim board.tally.choices + budget == old board.tally.choices + old budget
   claim budget <= old budget
+  claim board.chosen.size >= old board.chosen.size
+  claim board.tally.largest <= max(old board.tally.largest, board.chosen.size)
 
   simd512.enable()
   for word in words {

@@ -43,8 +43,13 @@ data Checkpoint {
   halves: u32,
 }
 
-// What a board has done since it was made, for the claims about the search.
-pub spec data Tally { choices: Int }
+// What a board has done since it was made, for the claims about the search. `largest` is the most
+// words that it has held at once.
+pub spec data Tally { choices: Int, largest: Int }
+
+pub spec fn Tally.plus(self, other: Tally) -> Tally {
+  Tally { choices: @choices + other.choices, largest: max(@largest, other.largest) }
+}
 
 pub type Board<w> {
   pub readonly chosen: List<Candidate>,
@@ -93,12 +98,12 @@ pub type Board<w> {
 }
 
 pub fn Board.new(grid: Grid<w>) -> Board<w> {
-  claim result.tally.choices == 0
+  claim result.chosen.is_empty() and result.tally == Tally { choices: 0, largest: 0 }
 
   count = grid.family_count
   var board = Board<w> {
     chosen: [],
-    tally: proof_only(Tally { choices: 0 }),
+    tally: proof_only(Tally { choices: 0, largest: 0 }),
     rotations: List.filled(grid.padded_count(), u32(0)),
     order: List.filled_by(count + families_at_once, place => FamilyId(min(place, count))),
     places: List.filled_by(count, family => u32(family)),
@@ -227,7 +232,7 @@ inline fn gather(rotations: [u32], families: [FamilyId]) -> [u32; families_at_on
 pub inline fn Board.choose(edit self, grid: Grid<w>, word: Candidate) {
   require @is_live(word)
   claim @chosen == old @chosen + [word]
-  claim @tally.choices == old @tally.choices + 1
+  claim @tally == (old @tally).plus(Tally { choices: 1, largest: @chosen.size })
 
   fronts = grid.fronts_from(word)
   (front, back) = (fronts[0], fronts[grid.middle])
@@ -252,7 +257,7 @@ pub inline fn Board.choose(edit self, grid: Grid<w>, word: Candidate) {
   for rows in reverse 1..grid.middle { @cut_unevenly(grid, word, fronts, :tail, rows) }
   @strike_found(grid)
   @chosen.push(word)
-  @tally = proof_only(Tally { choices: @tally.choices + 1 })
+  @tally = proof_only(@tally.plus(Tally { choices: 1, largest: @chosen.size }))
 }
 
 // Takes back the latest choice and all that's been struck out since, but leaves its word struck.

@@ -36,6 +36,9 @@ pub fn find_code(families: Families, budget: Budget) -> Finding {
   // It makes no more choices than the budget allows, and says how many it made.
   claim result.choices == result.tally.choices and result.choices <= budget
 
+  // No board ever held a larger code than the one that it gives.
+  claim result.code.words.size >= result.tally.largest
+
   // It only gives up when the budget has run out.
   claim if result.verdict is :unproved { result.choices == budget }
 
@@ -46,12 +49,12 @@ pub fn find_code(families: Families, budget: Budget) -> Finding {
   }
 
   var left: Budget = budget, best = scholtz.picks(families), is_exhausted = false
-  var tally: ProofOnly<Tally> = proof_only(Tally { choices: 0 })
+  var tally: ProofOnly<Tally> = proof_only(Tally { choices: 0, largest: 0 })
   if families.length % 2 == 1 {
     // No picks clash, so there's nothing to search for.
     best.truncate(budget)
     left -= best.size
-    tally = proof_only(Tally { choices: best.size })
+    tally = proof_only(Tally { choices: best.size, largest: best.size })
   } else {
     is_exhausted = search_even(families, edit best, edit left, edit tally)
   }
@@ -89,6 +92,7 @@ fn search_even(
   edit tally: ProofOnly<Tally>,
 ) -> Bool {
   claim tally.choices + budget == old tally.choices + old budget
+  claim tally.largest <= max(old tally.largest, words.size)
   claim result or budget == 0 or words.size >= families.count()
 
   // Each width has its own copy of the board's code, so there are only a few.
@@ -107,6 +111,7 @@ fn search_grid<w>(
   edit tally: ProofOnly<Tally>,
 ) -> Bool {
   claim tally.choices + budget == old tally.choices + old budget
+  claim tally.largest <= max(old tally.largest, words.size)
   claim result or budget == 0 or words.size >= grid.family_count
 
   var best = first_code(grid, words.map(word => grid.candidate_of(word)), edit budget, edit tally)
@@ -125,7 +130,7 @@ fn first_code<w>(
 ) -> List<Candidate> {
   var board = Board.new(grid)
   backtrack.choose_greedily(edit board, grid, picks, edit budget)
-  tally = proof_only(Tally { choices: tally.choices + board.tally.choices })
+  tally = proof_only(tally.plus(board.tally))
   board.chosen
 }
 
@@ -137,6 +142,8 @@ fn improve<w>(
   edit tally: ProofOnly<Tally>,
 ) -> Bool {
   claim tally.choices + budget == old tally.choices + old budget
+  claim tally.largest <= max(old tally.largest, best.size)
+  claim best.size >= old best.size
   claim result or budget == 0 or best.size >= grid.family_count
 
   var workers = List.filled_by(worker_count, index => Worker {
@@ -149,6 +156,8 @@ fn improve<w>(
     invariant workers.size == worker_count
     invariant workers.sum(worker => worker.budget) == budget
     invariant workers.sum(worker => worker.tally().choices) + budget == old budget
+    invariant best.size >= old best.size
+    invariant every worker in workers { worker.tally().largest <= best.size }
 
     run_round(edit workers, grid, round, best.size)
     budget = workers.sum(worker => worker.budget)
@@ -160,13 +169,24 @@ fn improve<w>(
     round = min(2 * round, longest_round)
   }
 
-  tally =
-    proof_only(Tally { choices: tally.choices + workers.sum(worker => worker.tally().choices) })
+  tally = proof_only(tally.plus(tally_of(workers)))
   is_exhausted
+}
+
+spec fn tally_of<w>(workers: [Worker<w>]) -> Tally {
+  claim result.choices == workers.sum(worker => worker.tally().choices)
+  claim result.largest == 0 or any worker in workers { worker.tally().largest == result.largest }
+
+  last = workers.last() else return Tally { choices: 0, largest: 0 }
+  tally_of(workers[..workers.size - 1]).plus(last.tally())
 }
 
 fn run_round<w>(edit workers: [Worker<w>], grid: Grid<w>, round: Budget, to_beat: Int) {
   claim every at, worker in workers { worker.allowance() == (old workers)[at].allowance() }
+  claim every at, worker in workers {
+    worker.tally().largest
+      <= max((old workers)[at].tally().largest, max(to_beat, worker.best().size))
+  }
 
   workers.parallel_each((_, edit worker) => worker.work(grid, round, to_beat))
 }
@@ -191,6 +211,7 @@ spec fn Worker.allowance(self) -> Int { @tally().choices + @budget }
 
 fn Worker.work(edit self, grid: Grid<w>, round: Budget, to_beat: Int) {
   claim @allowance() == (old self).allowance()
+  claim @tally().largest <= max((old self).tally().largest, max(to_beat, @best().size))
 
   var share: Budget = min(round, @budget)
   match edit @method {
@@ -216,6 +237,7 @@ fn Worker.best(self) -> [Candidate] {
 
 fn Exhaustive.resume(edit self, grid: Grid<w>, to_beat: Int, edit budget: Budget) {
   claim @board.tally.choices + budget == old @board.tally.choices + old budget
+  claim @board.tally.largest <= max(old @board.tally.largest, max(to_beat, @best.size))
 
   loop {
     match backtrack.advance(edit @board, grid, max(to_beat, @best.size), edit budget) {

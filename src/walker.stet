@@ -18,11 +18,13 @@ pub type Walker<w> {
   board: Board<w>,
   rng: random.Rng,
 }
+  // It has never built a larger code than its best.
+  claim @board.tally.largest <= @best.size
 
 pub spec fn Walker.tally(self) -> Tally { @board.tally }
 
 pub fn Walker.new(grid: Grid<w>, start: [Candidate], seed: Int) -> Walker<w> {
-  claim result.tally().choices == 0
+  claim result.tally() == Tally { choices: 0, largest: 0 }
 
   var walker = Walker { best: start, current: start, board: Board.new(grid), rng: random.new(seed) }
   walker.best.reserve(grid.family_count)
@@ -55,6 +57,9 @@ pub fn Walker.step(edit self, grid: Grid<w>, edit budget: Budget) {
   var share: Budget = min(budget, Int(@board.open_count) + spare_choices)
   budget -= share
   while backtrack.advance(edit @board, grid, to_beat, edit share) is :better {
+    invariant to_beat <= @current.size
+    invariant @board.tally.largest <= max(@best.size, max(to_beat, @board.chosen.size))
+
     overwrite(edit @current, @board.chosen)
     to_beat = @current.size
   }
