@@ -1,7 +1,7 @@
 // A key gives meanings to a code's words. The first marks the start of a message, the next ones are
 // letters, and any others are spare.
 import unicode
-import ./code { Code, Word }
+import ./code { Code, Word, uses_only }
 import ./palette { Palette }
 
 pub type Key {
@@ -10,9 +10,14 @@ pub type Key {
   pub readonly letters: List<Char>,
 }
   claim @letters.size < @code.words.size
-  claim every i in 0..@letters.size {
-    every j in 0..i { @letters[i] != @letters[j] }
+  claim are_letters(@letters)
+  claim every word in @code.words { uses_only(word, @palette.names.size) }
+
+pub spec fn are_letters(letters: [Char]) -> Bool {
+  (every letter in letters { unicode.is_printable(letter) }) and every i in 0..letters.size {
+    every j in 0..i { letters[i] != letters[j] }
   }
+}
 
 pub type KeyError =
   | too_few_words(needed: Int, found: Int)
@@ -34,6 +39,14 @@ const in_order = " ABCDEFGHIJKLMNOPQRSTUVWXYZ0123456789.,!?'-&:()♥"
 const by_usefulness = " ETAOINSHRDLCUMWFGYPBVKJXQZ♥.!?,'0123456789-&:()"
 
 pub fn Key.new(take palette: Palette, take code: Code, take letters: List<Char>) -> Key {
+  proved require every word in code.words { uses_only(word, palette.names.size) }
+  claim succeeds == ((old letters).size < (old code).words.size and are_letters(old letters))
+  claim if succeeds {
+    identical(result.palette, old palette)
+      and result.code == old code
+      and result.letters == old letters
+  }
+
   if letters.size >= code.words.size {
     fail KeyError.too_few_words(letters.size + 1, code.words.size)
   }
@@ -43,8 +56,13 @@ pub fn Key.new(take palette: Palette, take code: Code, take letters: List<Char>)
 }
 
 pub fn check_letters(letters: [Char]) {
+  claim succeeds == are_letters(letters)
+
   var seen = Set<Char>()
-  for letter in letters {
+  for at, letter in letters {
+    invariant are_letters(letters[..at])
+    invariant every other: Char { seen.has(other) == letters[..at].has(other) }
+
     if not unicode.is_printable(letter) { fail KeyError.unprintable(letter) }
     if not seen.add(letter) { fail KeyError.repeated_letter(letter) }
   }

@@ -1,43 +1,98 @@
 // A key as text, which a person can read and edit. The first line is "colours" and their names.
 // Each other line is a meaning and then a word. A meaning is start, space, spare or one character.
 import unicode
-import ./code { Code, Flaw, Word }
+import ./code { Code, Flaw, Word, uses_only }
+import ./fields { add_field, add_line, is_field, is_one_line, joined_fields, one_field }
 import ./key { Key, label }
 import ./palette { Palette }
+
+part proofs/key_file
 
 pub data BadKey { reason: Text }
 
 type Meaning = start | letter(Char) | spare
 data Entry { line_number: Int, meaning: Meaning, word: Word }
 
-// Each column is as wide as its widest cell, and there are two spaces between columns.
+// How wide each colour's name is, and each column of the table.
+data Widths { names: List<Int>, meanings: Int, rows: List<Int> }
+
+// There are two spaces between columns.
 pub fn format(key: Key) -> Text {
-  (names, words) = (key.palette.names, key.code.words)
-  name_widths = names.map(name => unicode.display_width(name))
-  var meaning_width = 0, widths = List.filled(key.code.length, 0)
-  for index, word in words {
-    meaning_width = max(meaning_width, unicode.display_width(meaning_of(key, index)))
-    for row, colour in word { widths[row] = max(widths[row], name_widths[colour]) }
-  }
+  claim is_written(key, result)
 
-  var text = "colours {names.join(" ")}\n\n"
-  for index, word in words {
-    meaning = meaning_of(key, index)
-    text.add(meaning)
-    var padding = meaning_width - unicode.display_width(meaning)
-    for row, colour in word {
-      for _ in 0..padding + 2 { text.push(' ') }
-      text.add(names[colour])
-      padding = widths[row] - name_widths[colour]
-    }
+  widths = widths_of(key)
+  var text = "colours {key.palette.names.join(" ")}\n\n"
+  proof heading_is_written(key, text)
+  for word in 0..key.code.words.size {
+    invariant is_written_up_to(key, text, word)
 
+    spec before = text.bytes
+    add_entry(edit text, key, word, widths)
+    proof one_more_line(key, before, text.bytes[before.size..], word)
     text.push('\n')
   }
 
   text
 }
 
+// Each column is as wide as its widest cell.
+fn widths_of(key: Key) -> Widths {
+  claim fits(key, result, key.code.words.size)
+
+  var widths = Widths {
+    names: key.palette.names.map(name => unicode.display_width(name)),
+    meanings: 0,
+    rows: List.filled(key.code.length, 0),
+  }
+
+  for index, word in key.code.words {
+    invariant fits(key, widths, index)
+
+    widths.meanings = max(widths.meanings, unicode.display_width(meaning_of(key, index)))
+    spec before = widths.rows
+    for row, colour in word {
+      invariant widths.rows.size == before.size
+        and every other in 0..before.size { widths.rows[other] >= before[other] }
+      invariant every done in 0..row { widths.rows[done] >= widths.names[word[done]] }
+
+      widths.rows[row] = max(widths.rows[row], widths.names[colour])
+    }
+  }
+
+  widths
+}
+
+fn add_entry(edit text: Text, key: Key, word: Size, widths: Widths) {
+  proved require word < key.code.words.size and fits(key, widths, key.code.words.size)
+  claim (old text).bytes.is_prefix_of(text.bytes)
+  claim is_entry(key, text.bytes[old text.size..], word)
+
+  meaning = meaning_of(key, word)
+  text.add(meaning)
+  spec var line = meaning.bytes
+  proof one_field(meaning)
+  var padding = widths.meanings - unicode.display_width(meaning)
+  for row, colour in key.code.words[word] {
+    invariant text.bytes == (old text).bytes + line and padding >= 0
+    invariant is_entry_up_to(key, line, word, row)
+
+    for count in 0..padding + 2 {
+      invariant text.bytes == (old text).bytes + line + repeated_byte(' ', count)
+
+      text.push(' ')
+    }
+
+    text.add(key.palette.names[colour])
+    proof add_colour(key, line, word, row, padding + 2)
+    spec line = line + repeated_byte(' ', padding + 2) + name_of(key, colour)
+    padding = widths.rows[row] - widths.names[colour]
+  }
+}
+
 fn meaning_of(key: Key, word: Size) -> Text {
+  claim result == label_of(meaning_at(key, word))
+  claim is_field(result) and starts_visibly(result)
+
   if word == 0 { return "start" }
   if key.letters.get(word - 1) is some(letter) { label(letter) } else { "spare" }
 }
@@ -57,6 +112,8 @@ pub fn parse(text: Str) -> Key {
 
   var entries = List<Entry>()
   for index in heading + 1..lines.size {
+    invariant every entry in entries { uses_only(entry.word, palette.names.size) }
+
     if not lines[index].is_blank() { entries.push(parse_entry(palette, lines[index], index + 1)) }
   }
 
@@ -76,6 +133,8 @@ pub fn parse(text: Str) -> Key {
 }
 
 fn parse_entry(palette: Palette, line: Str, line_number: Int) -> Entry {
+  claim if succeeds { uses_only(result.word, palette.names.size) }
+
   fields = line.words().list()
   meaning = parse_meaning(fields[0])
     else fail bad_line(line_number, "{fields[0]} isn't start, space, spare or one character")

@@ -1,12 +1,16 @@
 // The names of the user's thread colours.
 import unicode
 import ./code { Colour }
+import ./fields { is_field, printable_is_field }
 
 pub type Palette {
   pub readonly names: List<Text>,
   // Each name is here with its case folded.
   by_name: Map<Text, Colour>,
 } where names.size >= 2
+  claim every name in @names { is_name(name) and is_field(name) }
+  claim every colour, name in @names { @by_name.get(unicode.name_key(name)) == colour }
+  claim every _, colour in @by_name { colour < @names.size }
 
 pub type PaletteError = too_few | bad_name(Text) | repeated(Text) | unknown(Text) | ambiguous(Text)
 
@@ -24,10 +28,24 @@ pub PaletteError is Shown {
 }
 
 pub fn Palette.new(take names: List<Text>) -> Palette {
+  claim if succeeds { result.names == old names }
+
+  // The names of a palette are accepted again.
+  claim every palette: Palette {
+    if palette.names == old names { succeeds }
+  }
+
   if names.size < 2 { fail PaletteError.too_few }
   var by_name = Map<Text, Colour>()
   for colour, name in names {
+    invariant every done in names[..colour] { is_name(done) and is_field(done) }
+    invariant every done in 0..colour { by_name.get(unicode.name_key(names[done])) == done }
+    invariant every folded, done in by_name {
+      done < colour and unicode.name_key(names[done]) == folded
+    }
+
     if not is_name(name) { fail PaletteError.bad_name(name) }
+    proof printable_is_field(name)
     folded = unicode.name_key(name)
     if by_name.has(folded) { fail PaletteError.repeated(name) }
     by_name[folded] = colour
@@ -38,6 +56,11 @@ pub fn Palette.new(take names: List<Text>) -> Palette {
 
 // Finds a colour by its name in any case, or by a beginning that no other name has.
 pub fn Palette.find(self, name: Str) -> Colour {
+  claim if succeeds { result < @names.size }
+  claim every colour, full in @names {
+    if name == full { succeeds and result == colour }
+  }
+
   folded = unicode.name_key(name)
   if @by_name.get(folded) is some(colour) { return colour }
   match @by_name.filter_map((full, colour) => if full.starts_with(folded) {

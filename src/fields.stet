@@ -1,0 +1,102 @@
+// Facts about text that's made of lines, and of fields that have white space between them. They're
+// only used in proofs.
+import unicode
+
+// The bytes that `words` splits at.
+pub spec fn is_gap(byte: Int) -> Bool { byte is ' ' | '\t' | '\n' | '\r' | 12 }
+
+pub spec fn is_field(text: [u8]) -> Bool {
+  text.size > 0 and every byte in text { not is_gap(byte) }
+}
+
+pub spec fn is_one_line(text: [u8]) -> Bool {
+  every byte in text { byte != '\n' and byte != '\r' }
+}
+
+pub spec fn is_spaces(text: [u8]) -> Bool {
+  every byte in text { byte == ' ' }
+}
+
+pub proof fn one_field(field: [u8]) {
+  require is_field(field)
+  claim field.word_list() == [field]
+}
+
+// Adding spaces and a field to a line leaves its other fields as they were.
+pub proof fn add_field(line: [u8], spaces: [u8], field: [u8]) {
+  require spaces.size > 0, is_spaces(spaces), is_field(field)
+  claim (line + spaces + field).word_list() == line.word_list() + [field]
+  decreases line.size
+
+  whole = line + spaces + field
+  start = line.word_start(0)
+  if start == line.size {
+    at = line.size + spaces.size
+    prove whole[at] == field[0]
+    prove whole.word_start(0) == at
+    prove whole.word_end(at + 1) == whole.size
+    prove whole[at..whole.size] == field
+  } else {
+    end = line.word_end(start + 1)
+    prove whole[start] == line[start]
+    prove whole.word_start(0) == start
+    prove is_gap(whole[end])
+    prove whole.word_end(start + 1) == end
+    prove whole[end..] == line[end..] + spaces + field
+    prove whole[start..end] == line[start..end]
+    add_field(line[end..], spaces, field)
+  }
+}
+
+pub proof fn joined_fields(first: [u8], fields: [Text]) {
+  require is_field(first), fields.size > 0, every field in fields { is_field(field) }
+  claim (first + " " + fields.join(" ")).word_list() == [first] + fields.map(field => field.bytes)
+  claim is_one_line(fields.join(" "))
+
+  (others, last) = (fields[..fields.size - 1], fields[fields.size - 1])
+  if others.size == 0 {
+    one_field(first)
+    add_field(first, " ", last)
+  } else {
+    joined_fields(first, others)
+    add_field(first + " " + others.join(" "), " ", last)
+    prove first + " " + fields.join(" ") == first + " " + others.join(" ") + " " + last
+  }
+}
+
+pub proof fn add_line(text: [u8], line: [u8]) {
+  require text.size == 0 or text[text.size - 1] == '\n', is_one_line(line)
+  claim (text + line + "\n").line_list() == text.line_list() + [line]
+  decreases text.size
+
+  whole = text + line + "\n"
+  if text.size == 0 {
+    prove whole[line.size] == '\n'
+    prove whole.find_or_end('\n') == line.size
+    prove whole[..line.size] == line
+  } else {
+    end = text.find_or_end('\n')
+    prove end < text.size and whole[end] == '\n'
+    prove whole.find_or_end('\n') == end
+    prove whole[end + 1..] == text[end + 1..] + line + "\n"
+    add_line(text[end + 1..], line)
+  }
+}
+
+// A byte of ASCII in a text is one of its characters.
+proof fn ascii_is_char(text: [u8], at: Int) {
+  require is_utf8(text), 0 <= at < text.size, text[at] < 128
+  claim utf8_chars(text).has(Int(text[at]))
+
+  utf8_chars_cut(text, at)
+  prove utf8_chars(text[at..])[0] == text[at]
+}
+
+pub proof fn printable_is_field(text: Str) {
+  require text.size > 0, every c in text.chars { unicode.is_printable(c) and c != ' ' }
+  claim is_field(text)
+
+  prove every at in 0..text.size { not is_gap(text[at]) } by {
+    if text[at] < 128 { ascii_is_char(text, at) }
+  }
+}
