@@ -99,57 +99,139 @@ fn meaning_of(key: Key, word: Size) -> Text {
 
 // The words may come in any order, and are checked again, since they may have been edited.
 pub fn parse(text: Str) -> Key {
+  claim every key: Key {
+    if is_written(key, text) { succeeds and is_same(result, key) }
+  }
+
   lines = text.trim_prefix("\u{feff}").lines()
+  prove every key: Key {
+    if is_written(key, text) { lines == text.bytes.line_list() }
+  }
+
   heading = lines.find_where(line => not line.is_blank()) else fail BadKey { reason: "it's empty" }
-  fields = lines[heading].words().list()
-  if fields[0] != "colours" {
-    fail bad_line(heading + 1, "a key begins with the word colours")
+  prove every key: Key {
+    if is_written(key, text) { heading == 0 }
   }
 
-  palette = Palette.new(fields[1..].map(name => copy name)) catch e {
-    fail bad_line(heading + 1, "{e}")
-  }
-
+  palette = parse_heading(lines[heading], heading + 1)
   var entries = List<Entry>()
   for index in heading + 1..lines.size {
     invariant every entry in entries { uses_only(entry.word, palette.names.size) }
+    invariant every key: Key {
+      if is_written(key, text) {
+        entries.size == max(index - 2, 0) and are_entries(key, entries)
+      }
+    }
+
+    prove every key: Key {
+      if is_written(key, text) and index >= 2 { is_entry(key, lines[index], index - 2) }
+    }
 
     if not lines[index].is_blank() { entries.push(parse_entry(palette, lines[index], index + 1)) }
   }
 
-  if entries.count(entry => entry.meaning is :start) != 1 {
-    fail BadKey { reason: "it needs exactly one start word" }
+  key_of(palette, entries)
+}
+
+// A key that's printed loads as the same key. This is here for its claim, and only tests call it.
+pub fn printed_and_loaded(key: Key) -> Key {
+  claim succeeds and is_same(result, key)
+
+  parse(format(key))
+}
+
+pub spec fn is_same(a: Key, b: Key) -> Bool {
+  a.palette.names == b.palette.names and a.code == b.code and a.letters == b.letters
+}
+
+fn parse_heading(line: Str, line_number: Int) -> Palette {
+  claim every key: Key {
+    if is_heading(key, line) { succeeds and result.names == key.palette.names }
   }
 
-  entries.sort_by(entry => (entry.meaning is not :start, entry.meaning is :spare))
-
-  code = Code.of(entries.map(entry => entry.word), entries[0].word.size) catch flaw {
-    fail explain(flaw, entries)
+  fields = line.words().list()
+  if fields[0] != "colours" {
+    fail bad_line(line_number, "a key begins with the word colours")
   }
 
-  letters =
-    entries.filter_map(entry => if entry.meaning is :letter(letter) { some(letter) } else { none })
-  Key.new(palette, code, letters) catch e { fail BadKey { reason: "{e}" } }
+  names = fields[1..].map(name => copy name)
+  prove every key: Key {
+    if is_heading(key, line) { names == key.palette.names }
+  }
+
+  Palette.new(names) catch e { fail bad_line(line_number, "{e}") }
 }
 
 fn parse_entry(palette: Palette, line: Str, line_number: Int) -> Entry {
   claim if succeeds { uses_only(result.word, palette.names.size) }
+  claim every key: Key {
+    every word in 0..key.code.words.size {
+      if key.palette.names == palette.names and is_entry(key, line, word) {
+        succeeds and result.meaning == meaning_at(key, word) and result.word == key.code.words[word]
+      }
+    }
+  }
 
   fields = line.words().list()
   meaning = parse_meaning(fields[0])
     else fail bad_line(line_number, "{fields[0]} isn't start, space, spare or one character")
-  word = fields[1..].map(name => palette.find(name)) catch e { fail bad_line(line_number, "{e}") }
+  word = palette.find_all(fields[1..]) catch e { fail bad_line(line_number, "{e}") }
   if word.is_empty() { fail bad_line(line_number, "the word has no colours") }
   Entry { line_number, meaning, word }
 }
 
 fn parse_meaning(field: Str) -> Meaning? {
+  claim every meaning: Meaning {
+    if field == label_of(meaning) { result == meaning }
+  }
+
   match field {
     "start" => :start
     "spare" => :spare
     "space" => :letter(' ')
     else => if field.char_list() is [letter] { :letter(letter) } else { none }
   }
+}
+
+fn key_of(take palette: Palette, take entries: List<Entry>) -> Key {
+  proved require every entry in entries { uses_only(entry.word, palette.names.size) }
+  claim every key: Key {
+    if key.palette.names == (old palette).names and are_all_entries(key, old entries) {
+      succeeds and is_same(result, key)
+    }
+  }
+
+  spec written = entries
+  proof entries_give_key(written)
+  if entries.count(entry => entry.meaning is :start) != 1 {
+    fail BadKey { reason: "it needs exactly one start word" }
+  }
+
+  put_in_order(edit entries)
+  code = Code.of(entries.map(entry => entry.word), entries[0].word.size) catch flaw {
+    fail explain(flaw, entries)
+  }
+
+  letters = entries.filter_map(entry => entry.meaning.as_letter())
+  Key.new(palette, code, letters) catch e { fail BadKey { reason: "{e}" } }
+}
+
+// The start comes first and the spare words last.
+fn put_in_order(edit entries: [Entry]) {
+  claim is_permutation(entries, old entries)
+  claim if is_in_order(old entries) { entries == old entries }
+
+  entries.sort_by(entry => entry.meaning.rank())
+}
+
+table Meaning.rank(self) -> Int {
+  :start     => 0
+  :letter(_) => 1
+  :spare     => 2
+}
+
+fn Meaning.as_letter(self) -> Char? {
+  if self is :letter(letter) { letter } else { none }
 }
 
 fn explain(flaw: Flaw, entries: [Entry]) -> BadKey {

@@ -50,6 +50,16 @@ test "a key with any letter is read back" (letter: Char) {
   expect parse(format(key)).letters == [letter]
 }
 
+// The proof is about calls that return, so this also shows that neither of them panics.
+test "a key is read back whole, even if its names look like one another or like its meanings" {
+  names: List<Text> =
+    each(["start", "spare", "colours"], ["blue", "bluebell", "B"], ["\u{301}", "\u{fe0f}", "赤"])
+  letters = each("", " ", "\u{301}#sS,").char_list()
+  key = Key.new(Palette.new(names), small_key().code, letters)
+  loaded = printed_and_loaded(key)
+  expect loaded.palette.names == names and loaded.code == key.code and loaded.letters == letters
+}
+
 test "a key that's written by hand may be in any order, with short names" {
   key = parse(
     "\u{feff}\r\ncolours red white blue\r\nspare b r b\r\n# w r w\r\n\r\nstart r r w\r\nA r r b"

@@ -1,6 +1,6 @@
 // The names of the user's thread colours.
 import unicode
-import ./code { Colour }
+import ./code { Colour, uses_only }
 import ./fields { is_field, printable_is_field }
 
 pub type Palette {
@@ -72,6 +72,20 @@ pub fn Palette.find(self, name: Str) -> Colour {
     [colour] => colour
     else => fail PaletteError.ambiguous(name)
   }
+}
+
+pub fn Palette.find_all(self, names: [Str]) -> List<Colour> {
+  claim if succeeds { uses_only(result, @names.size) }
+  claim every rows: List<Colour> {
+    if @are_names_of(names, rows) { succeeds and result == rows }
+  }
+
+  names.map(name => @find(name))
+}
+
+pub spec fn Palette.are_names_of(self, names: [[u8]], rows: [Colour]) -> Bool {
+  names.size == rows.size
+    and every row, colour in rows { colour < @names.size and names[row] == @names[colour] }
 }
 
 // Reads colours that have spaces, commas or line breaks between them.

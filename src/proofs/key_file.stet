@@ -109,3 +109,40 @@ proof fn one_more_line(key: Key, text: [u8], line: [u8], count: Int) {
 
   add_line(text, line)
 }
+
+// Says that these are the entries of the key's first words.
+spec fn are_entries(key: Key, entries: [Entry]) -> Bool {
+  entries.size <= key.code.words.size and every at, entry in entries {
+    entry.meaning == meaning_at(key, at) and entry.word == key.code.words[at]
+  }
+}
+
+spec fn are_all_entries(key: Key, entries: [Entry]) -> Bool {
+  entries.size == key.code.words.size and are_entries(key, entries)
+}
+
+spec fn is_in_order(entries: [Entry]) -> Bool {
+  every at in 1..entries.size { entries[at - 1].meaning.rank() <= entries[at].meaning.rank() }
+}
+
+proof fn first_entries(key: Key, entries: [Entry]) {
+  require entries.size > 0, are_entries(key, entries)
+  claim entries.count(entry => entry.meaning is :start) == 1
+  claim entries.filter_map(entry => entry.meaning.as_letter())
+    == key.letters[..min(entries.size - 1, key.letters.size)]
+
+  if entries.size > 1 { first_entries(key, entries[..entries.size - 1]) }
+}
+
+proof fn entries_give_key(entries: [Entry]) {
+  claim every key: Key {
+    if are_all_entries(key, entries) {
+      is_in_order(entries)
+        and entries.count(entry => entry.meaning is :start) == 1
+        and entries.map(entry => entry.word) == key.code.words
+        and entries.filter_map(entry => entry.meaning.as_letter()) == key.letters
+    }
+  } by {
+    first_entries(key, entries)
+  }
+}
