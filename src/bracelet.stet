@@ -51,6 +51,13 @@ pub fn weave(key: Key, message: [Char]) -> List<Colour> {
   claim succeeds == every letter in message { key.letters.has(letter) }
   claim if succeeds { spells(key, result, message) }
 
+  // The start word is at the first row, and nowhere else in the loop.
+  claim if succeeds {
+    every at in 0..result.size { starts_at(key, result, at) == (at == 0) }
+  } by {
+    if at > 0 { one_start(key, result, message, at) }
+  }
+
   var rows = copy key.start_word()
   for letter in message {
     index = key.letters.find(letter) else fail UnknownLetter { letter }
@@ -78,6 +85,18 @@ pub fn read(key: Key, rows: [Colour]) -> Reading {
   }
 
   Reading { message, start }
+}
+
+// Weaves a message, cuts the loop, writes its colours down and reads them back. This is here for
+// its claim, and only tests call it.
+pub fn woven_and_read(key: Key, message: [Char], cut_at: Size) -> List<Char> {
+  claim if every letter in message { key.letters.has(letter) } { succeeds and result == message }
+
+  rows = weave(key, message)
+  at = cut_at % rows.size
+  proof any_cut_carries(key, rows, message, at)
+  written = key.palette.format_rows(rows[at..] + rows[..at])
+  read(key, key.palette.parse_rows(written)).message
 }
 
 // The code is comma-free, so in a real bracelet the start word can't appear anywhere by accident.

@@ -18,6 +18,7 @@ test "a loop that's cut at any row reads the same" (indexes: List<LetterIndex>) 
   for at in 0..rows.size {
     expect read(key, rows[at..] + rows[..at])
       == Reading { message, start: (rows.size - at) % rows.size }
+    expect woven_and_read(key, message, at) == message
   }
 }
 

@@ -48,19 +48,57 @@ pub proof fn add_field(line: [u8], spaces: [u8], field: [u8]) {
   }
 }
 
-pub proof fn joined_fields(first: [u8], fields: [Text]) {
-  require is_field(first), fields.size > 0, every field in fields { is_field(field) }
-  claim (first + " " + fields.join(" ")).word_list() == [first] + fields.map(field => field.bytes)
+pub proof fn joined_fields(fields: [Text]) {
+  require every field in fields { is_field(field) }
+  claim fields.join(" ").bytes.word_list() == fields.map(field => field.bytes)
   claim is_one_line(fields.join(" "))
+  claim if every field in fields { not field.has(',') } { not fields.join(" ").has(',') }
 
-  (others, last) = (fields[..fields.size - 1], fields[fields.size - 1])
-  if others.size == 0 {
-    one_field(first)
-    add_field(first, " ", last)
-  } else {
-    joined_fields(first, others)
-    add_field(first + " " + others.join(" "), " ", last)
-    prove first + " " + fields.join(" ") == first + " " + others.join(" ") + " " + last
+  if fields.size == 1 { one_field(fields[0]) }
+  if fields.size > 1 {
+    joined_fields(fields[..fields.size - 1])
+    add_field(fields[..fields.size - 1].join(" "), " ", fields[fields.size - 1])
+  }
+}
+
+pub proof fn first_field(first: [u8], rest: [u8]) {
+  require is_field(first)
+  claim (first + " " + rest).word_list() == [first] + rest.word_list()
+
+  whole = first + " " + rest
+  prove whole[0] == first[0] and whole[first.size] == ' '
+  prove whole.word_end(1) == first.size
+  prove whole[..first.size] == first and whole[first.size..] == " ".bytes + rest
+  leading_space(rest)
+}
+
+proof fn leading_space(rest: [u8]) {
+  claim (" ".bytes + rest).word_list() == rest.word_list()
+
+  (whole, start) = (" ".bytes + rest, rest.word_start(0))
+  if start < rest.size {
+    end = rest.word_end(start + 1)
+    prove whole[start + 1] == rest[start]
+    prove whole.word_start(0) == start + 1
+    prove end == rest.size or whole[end + 1] == rest[end]
+    prove whole.word_end(start + 2) == end + 1
+    prove whole[end + 1..] == rest[end..] and whole[start + 1..end + 1] == rest[start..end]
+  }
+}
+
+pub proof fn end_line(line: [u8]) {
+  claim (line + "\n").word_list() == line.word_list()
+  decreases line.size
+
+  (whole, start) = (line + "\n", line.word_start(0))
+  if start < line.size {
+    end = line.word_end(start + 1)
+    prove whole[start] == line[start]
+    prove whole.word_start(0) == start
+    prove is_gap(whole[end])
+    prove whole.word_end(start + 1) == end
+    prove whole[end..] == line[end..] + "\n" and whole[start..end] == line[start..end]
+    end_line(line[end..])
   }
 }
 
@@ -95,7 +133,9 @@ proof fn ascii_is_char(text: [u8], at: Int) {
 pub proof fn printable_is_field(text: Str) {
   require text.size > 0, every c in text.chars { unicode.is_printable(c) and c != ' ' }
   claim is_field(text)
+  claim if every c in text.chars { c != ',' } { not text.has(',') }
 
+  if text.bytes.find(',') is some(comma) { ascii_is_char(text, comma) }
   prove every at in 0..text.size { not is_gap(text[at]) } by {
     if text[at] < 128 { ascii_is_char(text, at) }
   }

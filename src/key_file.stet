@@ -2,7 +2,9 @@
 // Each other line is a meaning and then a word. A meaning is start, space, spare or one character.
 import unicode
 import ./code { Code, Flaw, Word, uses_only }
-import ./fields { add_field, add_line, is_field, is_one_line, joined_fields, one_field }
+import ./fields {
+  add_field, add_line, first_field, is_field, is_one_line, joined_fields, one_field,
+}
 import ./key { Key, label }
 import ./palette { Palette }
 

@@ -124,7 +124,7 @@ fn weave(chosen: Key, text: Str, options: Weave) {
   }
 
   if options.rows {
-    print("{chosen.palette.names_of(rows).join(" ")}\n")
+    print(chosen.palette.format_rows(rows))
   } else {
     print(chart.draw(chosen, message, rows, terminal.palette(:output)))
   }

@@ -1,14 +1,14 @@
 // The names of the user's thread colours.
 import unicode
 import ./code { Colour, uses_only }
-import ./fields { is_field, printable_is_field }
+import ./fields { end_line, is_field, joined_fields, printable_is_field }
 
 pub type Palette {
   pub readonly names: List<Text>,
   // Each name is here with its case folded.
   by_name: Map<Text, Colour>,
 } where names.size >= 2
-  claim every name in @names { is_name(name) and is_field(name) }
+  claim every name in @names { is_name(name) and is_field(name) and not name.has(',') }
   claim every colour, name in @names { @by_name.get(unicode.name_key(name)) == colour }
   claim every _, colour in @by_name { colour < @names.size }
 
@@ -38,7 +38,10 @@ pub fn Palette.new(take names: List<Text>) -> Palette {
   if names.size < 2 { fail PaletteError.too_few }
   var by_name = Map<Text, Colour>()
   for colour, name in names {
-    invariant every done in names[..colour] { is_name(done) and is_field(done) }
+    invariant every done in names[..colour] {
+      is_name(done) and is_field(done) and not done.has(',')
+    }
+
     invariant every done in 0..colour { by_name.get(unicode.name_key(names[done])) == done }
     invariant every folded, done in by_name {
       done < colour and unicode.name_key(names[done]) == folded
@@ -90,7 +93,27 @@ pub spec fn Palette.are_names_of(self, names: [[u8]], rows: [Colour]) -> Bool {
 
 // Reads colours that have spaces, commas or line breaks between them.
 pub fn Palette.parse_rows(self, text: Str) -> List<Colour> {
-  text.replace(",", " ").words().map(name => @find(name))
+  claim every rows: List<Colour> {
+    if @is_text_of(text, rows) { succeeds and result == rows }
+  }
+
+  spaced = text.replace(",", " ")
+  prove if not text.has(',') { spaced == text }
+  @find_all(spaced.words().list())
+}
+
+// Writes rows on one line, which `parse_rows` reads back.
+pub fn Palette.format_rows(self, rows: [Colour]) -> Text {
+  claim @is_text_of(result, rows)
+
+  names = @names_of(rows)
+  proof joined_fields(names)
+  proof end_line(names.join(" "))
+  "{names.join(" ")}\n"
+}
+
+pub spec fn Palette.is_text_of(self, text: [u8], rows: [Colour]) -> Bool {
+  not text.has(',') and @are_names_of(text.word_list(), rows)
 }
 
 pub fn Palette.names_of(self, rows: [Colour]) -> List<Text> { rows.map(colour => @names[colour]) }

@@ -80,7 +80,8 @@ proof fn heading_is_written(key: Key, text: [u8]) {
   claim is_written_up_to(key, text, 0)
 
   heading = "colours".bytes + " " + key.palette.names.join(" ")
-  joined_fields("colours", key.palette.names)
+  joined_fields(key.palette.names)
+  first_field("colours", key.palette.names.join(" "))
   add_line([], heading)
   add_line(heading + "\n", [])
   prove text == heading + "\n" + [] + "\n"
