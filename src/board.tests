@@ -4,6 +4,7 @@ import ./families { Families, WordId }
 import ./samples { family_with }
 import ./plain { passes_slow_check }
 import ./reference/board as reference
+import ./scholtz
 
 table Shape | colours: Int | length: Int {
   pairs     | 4            | 2
@@ -69,9 +70,20 @@ test "the live words are exactly those that could join the code" (shape: Shape, 
 }
 
 // Makes random choices and takes some back. Now and then it makes them final, or starts again.
-fn follow_reference<w>(grid: Grid<w>, families: Families, seed: Int) {
+// It first chooses up to `head_start` of Scholtz's picks, since a few hundred random words leave a
+// large board too empty for them to meet.
+fn follow_reference<w>(grid: Grid<w>, families: Families, seed: Int, head_start: Size = 0) {
   puzzle = reference.Puzzle.new(families)
   var rng = random.new(seed), board = Board.new(grid), model = reference.Board.new(puzzle)
+  if head_start > 0 {
+    for word in rng.sample(scholtz.picks(families), head_start) {
+      expect board.is_live(grid.candidate_of(word)) == model.is_live(word)
+      if not model.is_live(word) { continue }
+      board.choose(grid, grid.candidate_of(word))
+      model.choose(puzzle, word)
+    }
+  }
+
   undo_chance = rng.float() / 2.0
   for _ in 0..300 {
     if rng.below(100) == 0 {
@@ -123,4 +135,25 @@ test "so they do at each size that needs wider lines, with a fixed seed" {
   families = Families.new(colours, length)
   follow_reference(Grid<2>.new(families), families, 1)
   follow_reference(Grid<8>.new(families), families, 2)
+}
+
+// These have the smallest and the largest size of each width. The largest uses every u64 of a line.
+test "so they do at the real sizes of lines of two u64s" {
+  (colours, length) = each((65, 2), (128, 2), (11, 4))
+  families = Families.new(colours, length)
+  follow_reference(Grid<2>.new(families), families, 1, each(0, 300))
+}
+
+test "so they do at the real sizes of lines of 8 u64s" {
+  set_time_limit(120s)
+  (colours, length) = each((129, 2), (512, 2), (12, 4), (8, 6), (2, 18))
+  families = Families.new(colours, length)
+  follow_reference(Grid<8>.new(families), families, 1, each(0, 2000))
+}
+
+test "so they do at the real sizes of lines of 32 u64s" {
+  set_time_limit(120s)
+  (colours, length) = each((513, 2), (23, 4), (9, 6), (2, 20), (2048, 2), (45, 4), (2, 22))
+  families = Families.new(colours, length)
+  follow_reference(Grid<32>.new(families), families, 1, 2000)
 }

@@ -85,3 +85,11 @@ test "it gives the reference's answer at the sizes that people design" {
   (colours, length) = each((5, 4), (6, 4), (8, 4), (4, 6), (5, 6), (3, 8), (2, 10), (2, 12))
   expect_same_as_reference(colours, length, 20_000)
 }
+
+// The budget covers Scholtz's picks, and then about a whole code for each walker.
+test "it gives the reference's answer at the real sizes of each width of line" {
+  set_time_limit(120s)
+  (colours, length) =
+    each((64, 2), (65, 2), (2, 14), (129, 2), (12, 4), (2, 18), (8, 6), (513, 2), (23, 4), (2, 20))
+  expect_same_as_reference(colours, length, 6 * Families.new(colours, length).count())
+}
