@@ -36,3 +36,11 @@ expect_design 57 'the search ruled out every larger code' red white blue green -
 expect_design 139 'A larger code may exist' red white blue green gold -n 4
 expect_design 21 'the search ruled out every larger code' a b c d e f g h -n 2
 expect_design 99 'a word from every family' red white -n 10
+
+# A key that couldn't be written whole isn't reported as a success.
+if [ -w /dev/full ]; then
+  status=0
+  "$PROGRAM" design red white -n 4 > /dev/full 2> err || status=$?
+  [ "$status" -eq 3 ]
+  grep -qF 'the output is incomplete' err
+fi
