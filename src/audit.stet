@@ -126,8 +126,6 @@ fn Table.add_cut(edit self, place: Place, rows: Size) {
   if not (0 < rows < word.size) { panic("a cut is between two rows") }
   head = PieceId(2 * (@runs.find(word[..rows]) else panic("every run is listed")))
   tail = PieceId(2 * (@runs.find(word[rows..]) else panic("every run is listed")) + 1)
-  prove has_piece(@runs, word, head) and has_piece(@runs, word, tail)
-  prove is_joined_from(@runs, word, head + 1, tail - 1)
   @pieces[place.family][place.rotation].extend([head, tail])
   @owners[head].push(place)
   @owners[tail].push(place)
@@ -162,13 +160,7 @@ fn Table.rules_out(self, take case: Case, size: Size) -> Bool {
   }
 
   cases = @split(case, size) else return false
-  for at, smaller in cases {
-    invariant every code: List<Word> {
-      if @is_code(code) and code.size > size {
-        every done in 0..at { not @is_in(code, cases[done]) }
-      }
-    }
-
+  for smaller in cases {
     if not @rules_out(smaller, size) { return false }
   }
 
@@ -183,16 +175,7 @@ fn Table.split_all(self, cases: [Case], size: Size) -> List<Case>? {
   }
 
   var smaller = List<Case>()
-  for at, case in cases {
-    invariant every code: List<Word> {
-      if @is_code(code) and code.size > size and @is_in_any(code, cases[..at]) {
-        @is_in_any(code, smaller)
-      }
-    }
-
-    smaller.append(try @split(case, size))
-  }
-
+  for case in cases { smaller.append(try @split(case, size)) }
   smaller
 }
 
@@ -229,13 +212,7 @@ inline fn Table.answer_no(self, edit case: Case, piece: PieceId) {
   }
 
   case.answers[piece] = :no
-  for place in @owners[piece] {
-    invariant every code: List<Word> {
-      if @is_code(code) and @is_in(code, old case) and not @has(code, piece) { @is_in(code, case) }
-    }
-
-    @strike(edit case, place, true)
-  }
+  for place in @owners[piece] { @strike(edit case, place, true) }
 }
 
 inline fn Table.answer_yes(self, edit case: Case, piece: PieceId) {
@@ -247,11 +224,6 @@ inline fn Table.answer_yes(self, edit case: Case, piece: PieceId) {
 
   case.answers[piece] = :yes
   for threat in @threats[piece] {
-    invariant has_closed_only(old case.live, case.live)
-    invariant every code: List<Word> {
-      if @is_code(code) and @is_in(code, old case) and @has(code, piece) { @is_in(code, case) }
-    }
-
     proof hidden_word_is_out(
       self,
       word_at(@words, threat.place.family, threat.place.rotation),
@@ -292,24 +264,10 @@ fn Table.take_last_words(self, edit case: Case) -> Bool {
 
   var is_news = false
   for family in 0..case.live.size {
-    invariant has_closed_only(old case.live, case.live)
-    invariant every code: List<Word> {
-      if @is_code(code) and @is_in(code, old case) and @fills(code, old case.live) {
-        @is_in(code, case)
-      }
-    }
-
     live = case.live[family]
     if live.count_ones() != 1 { continue }
     proof last_word_is_in(self, case, old case.live, family)
     for piece in @pieces[family][live.trailing_zeros()] {
-      invariant has_closed_only(old case.live, case.live)
-      invariant every code: List<Word> {
-        if @is_code(code) and @is_in(code, old case) and @fills(code, old case.live) {
-          @is_in(code, case)
-        }
-      }
-
       if case.answers[piece] is :yes { continue }
       @answer_yes(edit case, piece)
       is_news = true

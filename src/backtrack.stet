@@ -31,6 +31,7 @@ pub simd fn advance<w>(
 
   simd512.enable()
   loop {
+    // A word is only taken back when the board has no more than the number to beat.
     invariant old board.chosen.size <= max(to_beat, board.chosen.size)
     invariant board.tally.largest <= max(old board.tally.largest, max(to_beat, board.chosen.size))
 

@@ -30,10 +30,12 @@ pub type Families {
   pub readonly powers: List<u32>,
   // The words of each family in turn.
   members: List<WordId>,
+  // The smallest word of each family.
   leaders: ProofOnly<List<WordId>>,
 }
   claim are_powers(@powers, @colours, @length)
   claim are_rotations(@members, @leaders, @powers, @length)
+  // No family is left out.
   claim every word in 0..@powers[@length] {
     if is_leader(@powers, @length, word) {
       any leader in @leaders { leader == word }
@@ -50,11 +52,6 @@ pub fn Families.new(colours: ColourCount, length: Length) -> Families {
   members.reserve(powers[length])
   for word in 0..powers[length] {
     invariant are_rotations(members, leaders, powers, length)
-    invariant every done in 0..word {
-      if is_leader(powers, length, done) {
-        any leader in leaders { leader == done }
-      }
-    }
 
     if not leads_family(powers, length, word) { continue }
     spec before = members
@@ -67,7 +64,6 @@ pub fn Families.new(colours: ColourCount, length: Length) -> Families {
       members.push(rotated(powers, length, word, rows))
     }
 
-    proof one_more_family(before, members, leaders, powers, length, word)
     spec leaders = leaders + [word]
   }
 
@@ -80,10 +76,6 @@ fn powers_of(colours: ColourCount, length: Length) -> List<u32> {
 
   var powers: List<u32> = [1], word_count = 1
   for rows in 0..length {
-    invariant are_powers(powers, colours, rows)
-      and word_count == powers[rows]
-      and word_count <= max_words
-
     proof power_grows_with_exponent(colours, rows + 1, length)
     if colours > max_words / word_count { fail TooManyWords {} }
     word_count *= colours

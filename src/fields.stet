@@ -28,22 +28,9 @@ pub proof fn add_field(line: [u8], spaces: [u8], field: [u8]) {
   claim (line + spaces + field).word_list() == line.word_list() + [field]
   decreases line.size
 
-  whole = line + spaces + field
   start = line.word_start(0)
-  if start == line.size {
-    at = line.size + spaces.size
-    prove whole[at] == field[0]
-    prove whole.word_start(0) == at
-    prove whole.word_end(at + 1) == whole.size
-    prove whole[at..whole.size] == field
-  } else {
+  if start < line.size {
     end = line.word_end(start + 1)
-    prove whole[start] == line[start]
-    prove whole.word_start(0) == start
-    prove is_gap(whole[end])
-    prove whole.word_end(start + 1) == end
-    prove whole[end..] == line[end..] + spaces + field
-    prove whole[start..end] == line[start..end]
     add_field(line[end..], spaces, field)
   }
 }
@@ -54,7 +41,6 @@ pub proof fn joined_fields(fields: [Text]) {
   claim is_one_line(fields.join(" "))
   claim if every field in fields { not field.has(',') } { not fields.join(" ").has(',') }
 
-  if fields.size == 1 { one_field(fields[0]) }
   if fields.size > 1 {
     joined_fields(fields[..fields.size - 1])
     add_field(fields[..fields.size - 1].join(" "), " ", fields[fields.size - 1])
@@ -64,42 +50,6 @@ pub proof fn joined_fields(fields: [Text]) {
 pub proof fn first_field(first: [u8], rest: [u8]) {
   require is_field(first)
   claim (first + " " + rest).word_list() == [first] + rest.word_list()
-
-  whole = first + " " + rest
-  prove whole[0] == first[0] and whole[first.size] == ' '
-  prove whole.word_end(1) == first.size
-  prove whole[..first.size] == first and whole[first.size..] == " ".bytes + rest
-  leading_space(rest)
-}
-
-proof fn leading_space(rest: [u8]) {
-  claim (" ".bytes + rest).word_list() == rest.word_list()
-
-  (whole, start) = (" ".bytes + rest, rest.word_start(0))
-  if start < rest.size {
-    end = rest.word_end(start + 1)
-    prove whole[start + 1] == rest[start]
-    prove whole.word_start(0) == start + 1
-    prove end == rest.size or whole[end + 1] == rest[end]
-    prove whole.word_end(start + 2) == end + 1
-    prove whole[end + 1..] == rest[end..] and whole[start + 1..end + 1] == rest[start..end]
-  }
-}
-
-pub proof fn end_line(line: [u8]) {
-  claim (line + "\n").word_list() == line.word_list()
-  decreases line.size
-
-  (whole, start) = (line + "\n", line.word_start(0))
-  if start < line.size {
-    end = line.word_end(start + 1)
-    prove whole[start] == line[start]
-    prove whole.word_start(0) == start
-    prove is_gap(whole[end])
-    prove whole.word_end(start + 1) == end
-    prove whole[end..] == line[end..] + "\n" and whole[start..end] == line[start..end]
-    end_line(line[end..])
-  }
 }
 
 pub proof fn add_line(text: [u8], line: [u8]) {
@@ -107,16 +57,8 @@ pub proof fn add_line(text: [u8], line: [u8]) {
   claim (text + line + "\n").line_list() == text.line_list() + [line]
   decreases text.size
 
-  whole = text + line + "\n"
-  if text.size == 0 {
-    prove whole[line.size] == '\n'
-    prove whole.find_or_end('\n') == line.size
-    prove whole[..line.size] == line
-  } else {
+  if text.size > 0 {
     end = text.find_or_end('\n')
-    prove end < text.size and whole[end] == '\n'
-    prove whole.find_or_end('\n') == end
-    prove whole[end + 1..] == text[end + 1..] + line + "\n"
     add_line(text[end + 1..], line)
   }
 }
@@ -127,7 +69,6 @@ proof fn ascii_is_char(text: [u8], at: Int) {
   claim utf8_chars(text).has(Int(text[at]))
 
   utf8_chars_cut(text, at)
-  prove utf8_chars(text[at..])[0] == text[at]
 }
 
 pub proof fn printable_is_field(text: Str) {

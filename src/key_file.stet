@@ -28,9 +28,7 @@ pub fn format(key: Key) -> Text {
   for word in 0..key.code.words.size {
     invariant is_written_up_to(key, text, word)
 
-    spec before = text.bytes
     add_entry(edit text, key, word, widths)
-    proof one_more_line(key, before, text.bytes[before.size..], word)
     text.push('\n')
   }
 
@@ -48,15 +46,8 @@ fn widths_of(key: Key) -> Widths {
   }
 
   for index, word in key.code.words {
-    invariant fits(key, widths, index)
-
     widths.meanings = max(widths.meanings, unicode.display_width(meaning_of(key, index)))
-    spec before = widths.rows
     for row, colour in word {
-      invariant widths.rows.size == before.size
-        and every other in 0..before.size { widths.rows[other] >= before[other] }
-      invariant every done in 0..row { widths.rows[done] >= widths.names[word[done]] }
-
       widths.rows[row] = max(widths.rows[row], widths.names[colour])
     }
   }
@@ -157,9 +148,6 @@ fn parse_heading(line: Str, line_number: Int) -> Palette {
   }
 
   names = fields[1..].map(name => copy name)
-  prove every key: Key {
-    if is_heading(key, line) { names == key.palette.names }
-  }
 
   Palette.new(names) catch e { fail bad_line(line_number, "{e}") }
 }

@@ -1,7 +1,7 @@
 // The names of the user's thread colours.
 import unicode
 import ./code { Colour, uses_only }
-import ./fields { end_line, is_field, joined_fields, printable_is_field }
+import ./fields { is_field, joined_fields, printable_is_field }
 
 pub type Palette {
   pub readonly names: List<Text>,
@@ -42,7 +42,6 @@ pub fn Palette.new(take names: List<Text>) -> Palette {
       is_name(done) and is_field(done) and not done.has(',')
     }
 
-    invariant every done in 0..colour { by_name.get(unicode.name_key(names[done])) == done }
     invariant every folded, done in by_name {
       done < colour and unicode.name_key(names[done]) == folded
     }
@@ -98,7 +97,6 @@ pub fn Palette.parse_rows(self, text: Str) -> List<Colour> {
   }
 
   spaced = text.replace(",", " ")
-  prove if not text.has(',') { spaced == text }
   @find_all(spaced.words().list())
 }
 
@@ -108,7 +106,6 @@ pub fn Palette.format_rows(self, rows: [Colour]) -> Text {
 
   names = @names_of(rows)
   proof joined_fields(names)
-  proof end_line(names.join(" "))
   "{names.join(" ")}\n"
 }
 

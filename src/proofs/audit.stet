@@ -77,17 +77,9 @@ proof fn open_families_bound(table: Table, case: Case) {
     }
   } by {
     open = range_list(0, case.live.size).filter(family => case.live[family] != 0)
-    prove open.size == case.live.count(live => live != 0)
     one_from_each_family(table.families, code)
     prove every word in code { open.has(table.families.family_of(word)) } by {
-      prove table.is_live(word, case.live)
       is_open(case.live, table.families.family_of(word))
-    }
-
-    prove every family in 0..case.live.size {
-      if case.live[family] != 0 { open.has(family) }
-    } by {
-      is_open(case.live, family)
     }
 
     pigeonhole(code, word => table.families.family_of(word), open)

@@ -28,23 +28,6 @@ spec fn member(members: [WordId], length: Int, family: Int, rows: Int) -> Int {
   if 0 <= at < members.size { members[at] } else { -1 }
 }
 
-proof fn one_more_family(
-  before: [WordId],
-  members: [WordId],
-  leaders: [WordId],
-  powers: [u32],
-  length: Int,
-  leader: WordId,
-) {
-  require length >= 1, are_rotations(before, leaders, powers, length)
-  require members.size == before.size + length, members[..before.size] == before
-  require every rows in 0..length {
-    members[before.size + rows] == rotated_number(powers, length, leader, rows)
-  }
-
-  claim are_rotations(members, leaders + [leader], powers, length)
-}
-
 // The number whose digits are these rows.
 spec fn number_of(rows: [Colour], colours: Int) -> Int {
   last = rows.last() else return 0
@@ -62,10 +45,7 @@ proof fn number_joins(head: [Colour], tail: [Colour], colours: Int) {
   claim number_of(head + tail, colours)
     == number_of(head, colours) * colours.power(tail.size) + number_of(tail, colours)
 
-  if tail.size > 0 {
-    number_joins(head, tail[..tail.size - 1], colours)
-    prove (head + tail)[..head.size + tail.size - 1] == head + tail[..tail.size - 1]
-  }
+  if tail.size > 0 { number_joins(head, tail[..tail.size - 1], colours) }
 }
 
 // Dividing a word's number by a power cuts it into a head and a tail.
@@ -76,16 +56,8 @@ proof fn number_cuts(word: [Colour], rows: Int, colours: Int) {
   claim number_of(word, colours) % colours.power(word.size - rows)
     == number_of(word[rows..], colours)
 
-  prove word[..rows] + word[rows..] == word
-
   number_joins(word[..rows], word[rows..], colours)
-  number_fits(word[..rows], colours)
   number_fits(word[rows..], colours)
-  index_splits(
-    number_of(word[..rows], colours),
-    number_of(word[rows..], colours),
-    colours.power(word.size - rows),
-  )
 }
 
 // Says that these rows are the digits of this number.
@@ -107,8 +79,6 @@ proof fn number_spells(families: Families, word: [Colour]) {
   } by {
     number_cuts(word, row + 1, colours)
     number_fits(word[..row], colours)
-    prove word[..row + 1][..row] == word[..row]
-    index_splits(number_of(word[..row], colours), word[row], colours)
   }
 }
 
@@ -140,9 +110,6 @@ proof fn number_rotates(families: Families, word: [Colour], rows: Int) {
 proof fn no_rotation(words: [Word], word: [Colour], rows: Int) {
   require code.is_code(words, word.size), words.has(word), 0 < rows < word.size
   claim not words.has(rotation(word, rows))
-
-  prove code.is_clear_at(words, rows)
-  prove code.straddles(rotation(word, rows), word, word, rows)
 }
 
 // Which of the word's rotations, up to the one by `last` rows, has the smallest number.
@@ -189,14 +156,12 @@ proof fn leader_leads(families: Families, words: [Word], word: [Colour]) {
   (colours, length) = (Int(families.colours), Int(families.length))
   lowest = lowest_rotation(word, colours, length - 1)
   leader = rotation(word, lowest)
-  number_rotates(families, word, lowest)
   prove every rows in 1..length {
     rotated_number(families.powers, length, number_of(leader, colours), rows)
       > number_of(leader, colours)
   } by {
     number_rotates(families, leader, rows)
     rotate_twice(word, lowest, rows)
-    prove number_of(rotation(leader, rows), colours) >= number_of(leader, colours)
 
     // On a tie, the word would be one of its own rotations.
     same_number(families, leader, rotation(leader, rows))
@@ -212,6 +177,7 @@ proof fn same_number(families: Families, a: [Colour], b: [Colour]) {
   require b.size == families.length, uses_only(b, families.colours)
   claim if number_of(a, families.colours) == number_of(b, families.colours) { a == b }
 
+  // Each is spelled by its number.
   number_spells(families, a)
   number_spells(families, b)
 }
@@ -225,11 +191,8 @@ proof fn has_family(families: Families, words: [Word], word: [Colour]) {
   claim 0 <= families.rotation_of(word) < families.length
   claim rotation(families.leader_of(word), families.rotation_of(word)) == word
 
-  lowest = lowest_rotation(word, families.colours, families.length - 1)
   leader_leads(families, words, word)
-  number_rotates(families, word, lowest)
   number_fits(families.leader_of(word), families.colours)
-  rotate_twice(word, lowest, families.rotation_of(word))
 }
 
 pub proof fn one_from_each_family(families: Families, words: [Word]) {
@@ -237,7 +200,6 @@ pub proof fn one_from_each_family(families: Families, words: [Word]) {
   claim every word in words { 0 <= families.family_of(word) < families.count() }
   claim words.all_distinct(word => families.family_of(word))
 
-  index_splits(families.leaders.size, 0, families.length)
   prove every word in words { 0 <= families.family_of(word) < families.count() } by {
     has_family(families, words, word)
   }
@@ -253,6 +215,7 @@ proof fn same_family(families: Families, words: [Word], a: [Colour], b: [Colour]
   require is_code_in(words, families.colours, families.length), words.has(a), words.has(b)
   claim if families.family_of(a) == families.family_of(b) { a == b }
 
+  // They're rotations of one leader, and so of each other.
   has_family(families, words, a)
   has_family(families, words, b)
   same_number(families, families.leader_of(a), families.leader_of(b))
@@ -278,7 +241,6 @@ pub proof fn is_listed(families: Families, listing: [List<Word>], words: [Word],
   claim 0 <= families.rotation_of(word) < families.length
   claim listing[families.family_of(word)][families.rotation_of(word)] == word
 
-  index_splits(families.leaders.size, 0, families.length)
   has_family(families, words, word)
   number_rotates(families, families.leader_of(word), families.rotation_of(word))
   number_spells(families, word)

@@ -104,13 +104,6 @@ proof fn add_colour(key: Key, line: [u8], word: Int, row: Int, spaces: Int) {
   still_starts_visibly(line + repeated_byte(' ', spaces), name)
 }
 
-proof fn one_more_line(key: Key, text: [u8], line: [u8], count: Int) {
-  require is_written_up_to(key, text, count), is_entry(key, line, count)
-  claim is_written_up_to(key, text + line + "\n", count + 1)
-
-  add_line(text, line)
-}
-
 // Says that these are the entries of the key's first words.
 spec fn are_entries(key: Key, entries: [Entry]) -> Bool {
   entries.size <= key.code.words.size and every at, entry in entries {
