@@ -12,10 +12,12 @@
 4. A code is called the largest possible only if there's no larger one.
 5. The search stays within its budget, and gives me the best code that it found.
 6. A pattern that isn't a bracelet of my key is refused, and never read as a guess.
+7. A key that's printed loads as the same key.
 
 ## Other rules
 - A choice is one word put into a code that's being built. All the workers' choices count toward the budget.
 - Only this run's own evidence makes a code the largest, and never a published result. Above 1,000 families, it doesn't try to rule out every larger code.
+- When the backtracking ends, an audit has to agree before the code is called the largest. It puts no word into a code, so it isn't counted in the budget. It adds about a tenth to the time for 4 colours in 4 rows, and less for 2 rows.
 - There have to be at least two colours. A name is one word with no comma, and case doesn't matter.
 - A letter is one printable Unicode character. One that the key only has in the other case is woven in that case.
 - A key is printed even if its code only has room for the start word. If the letters from `--letters` don't fit, no key is printed.

@@ -83,8 +83,8 @@ fn verdict_on(families: Families, size: Size, is_exhausted: Bool) -> Verdict {
   :exhausted
 }
 
-// Turns Scholtz's picks into the best code that it can find. Returns true if the backtracking has
-// shown that no code is larger.
+// Turns Scholtz's picks into the best code that it can find. Returns true if the backtracking ran
+// to its end.
 fn search_even(
   families: Families,
   edit words: List<WordId>,
@@ -134,7 +134,7 @@ fn first_code<w>(
   board.chosen
 }
 
-// Returns true if the backtracking has shown that no code is larger than `best`.
+// Returns true if the backtracking ran to its end, and found no code larger than `best`.
 fn improve<w>(
   grid: Grid<w>,
   edit best: List<Candidate>,
