@@ -31,5 +31,11 @@ test "a letter's case is only changed if the key needs that" {
   expect key.lacking("A\txBx") == "U+0009 x"
 }
 
+test "a letter is found by its other case, even if that doesn't change back into it" {
+  (letters, typed) = each(("φως", "ΦΩΣ"), ("kız", "KIZ"), ("İY", "iy"), ("AẞE", "aße"))
+  key = Key.new(small_key().palette, small_key().code, letters.char_list())
+  expect text_of(key.letters_for(typed)) == letters
+}
+
 expect letters_in("Anna ♥ Bob") == "Ana ♥Bob".char_list()
 expect ['x', ' ', '\t'].map(letter => label(letter)) == ["x", "space", "U+0009"]
