@@ -75,10 +75,29 @@ pub fn Key.letter_words(self) -> [Word] { @code.words[1..@letters.size + 1] }
 
 // The characters of a message. One that the key only has in the other case is changed to that.
 pub fn Key.letters_for(self, message: Str) -> List<Char> {
+  claim result.size == message.char_list().size
+  claim every at, typed in message.char_list() { @may_weave_as(typed, result[at]) }
+
   message.char_list().map(typed => {
     forms = [typed, unicode.upper_char(typed), unicode.lower_char(typed)]
     forms.first_where(form => @letters.has(form)) else typed
   })
+}
+
+// A character stays as it was typed, unless the key only has it in another case. Then it has to
+// become such a letter of the key.
+spec fn Key.may_weave_as(self, typed: Char, woven: Char) -> Bool {
+  needs_other_case = not @letters.has(typed)
+    and any letter in @letters { is_case_of(letter, typed) or is_case_of(typed, letter) }
+  if needs_other_case {
+    @letters.has(woven) and (is_case_of(woven, typed) or is_case_of(typed, woven))
+  } else {
+    woven == typed
+  }
+}
+
+spec fn is_case_of(form: Char, letter: Char) -> Bool {
+  form == unicode.upper_char(letter) or form == unicode.lower_char(letter)
 }
 
 // The characters of the text that have no word.
