@@ -78,10 +78,22 @@ pub fn Key.letters_for(self, message: Str) -> List<Char> {
   claim result.size == message.char_list().size
   claim every at, typed in message.char_list() { @may_weave_as(typed, result[at]) }
 
-  message.char_list().map(typed => {
-    forms = [typed, unicode.upper_char(typed), unicode.lower_char(typed)]
-    forms.first_where(form => @letters.has(form)) else typed
-  })
+  message.char_list().map(typed => @letter_for(typed))
+}
+
+fn Key.letter_for(self, typed: Char) -> Char {
+  claim @may_weave_as(typed, result)
+
+  for form in [typed, unicode.upper_char(typed), unicode.lower_char(typed)] {
+    if @letters.has(form) { return form }
+  }
+
+  // A change of case can't always be undone. The capital of ς is Σ, whose small letter is σ.
+  for letter in @letters {
+    if typed == unicode.upper_char(letter) or typed == unicode.lower_char(letter) { return letter }
+  }
+
+  typed
 }
 
 // A character stays as it was typed, unless the key only has it in another case. Then it has to
