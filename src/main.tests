@@ -90,6 +90,13 @@ test "read takes colours from its arguments or its input" with scenarios {
   })
 }
 
+test "a pattern may begin with a byte-order mark, as a key may" with scenarios {
+  with_tool(() => {
+    expect run_command("read key", input: "\u{feff}red red red blue\r\nblue red red blue\r\n")
+      == CommandResult { stdout: "o\n" }
+  })
+}
+
 test "read says why a pattern isn't a bracelet" with scenarios {
   with_tool(() => {
     expect run_command("read key r r r green") == refusal(2, "green isn't one of the key's colours")
