@@ -97,6 +97,20 @@ test "a pattern may begin with a byte-order mark, as a key may" with scenarios {
   })
 }
 
+// The same lines, in each way that an editor may save them.
+fn as_saved(text: Str) -> Text {
+  lines = text.lines().join(each("\n", "\r\n"))
+  "{each("", "\u{feff}")}{lines}{each("", "\r\n", " \n\n")}"
+}
+
+test "it makes no difference how an editor saved the key or the pattern" with scenarios {
+  (saved_key, pattern) = (as_saved(tiny_key), as_saved("red blue\nblue red red blue\nred red"))
+  with_tool(() => {
+    write_file("key", saved_key)
+    expect run_command("read key", input: pattern) == CommandResult { stdout: "o\n" }
+  })
+}
+
 test "read says why a pattern isn't a bracelet" with scenarios {
   with_tool(() => {
     expect run_command("read key r r r green") == refusal(2, "green isn't one of the key's colours")
