@@ -156,7 +156,8 @@ fn explain(misreading: Misreading, chosen: Key, rows: [Colour]) -> Text {
 
 fn read_input() -> Text {
   input = io.read_stdin() catch e { fail Failure { problem: :bad_input, message: e.unquoted() } }
-  input.into_text() else fail Failure { problem: :bad_input, message: "the input isn't UTF-8" }
+  text = input.utf8() else fail Failure { problem: :bad_input, message: "the input isn't UTF-8" }
+  text.trim_prefix("\u{feff}")
 }
 
 fn load_key(file: cli.File) -> Key {
