@@ -71,6 +71,18 @@ test "weave names every letter that the key lacks" with scenarios {
   })
 }
 
+// A keyboard's emoji picker types the heart with U+FE0F after it.
+test "an error shows the character that's wrong, even if it's invisible" with scenarios {
+  with_tool(() => {
+    write_file("key", tiny_key.replace("h  ", "♥  "))
+    expect run_command("weave key ♥\u{fe0f}") == refusal(1, "the key has no word for <U+FE0F>")
+    expect run_command("read key r r r b\u{200b}")
+      == refusal(2, "b<U+200B> isn't one of the key's colours")
+    expect run_command("read key r r r\u{a0}b")
+      == refusal(2, "r<U+00A0>b isn't one of the key's colours")
+  })
+}
+
 test "a key that's missing or spoiled isn't used" with scenarios {
   with_tool(() => {
     expect run_command("weave lost o") == refusal(2, "lost: no such file or folder")
