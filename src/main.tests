@@ -1,4 +1,5 @@
 // These tests run the real main on a simulated machine.
+import unicode
 import server/scenarios { CommandResult, run_command, write_file }
 
 fn with_tool(scene: fn()) {
@@ -80,6 +81,33 @@ test "an error shows the character that's wrong, even if it's invisible" with sc
       == refusal(2, "b<U+200B> isn't one of the key's colours")
     expect run_command("read key r r r\u{a0}b")
       == refusal(2, "r<U+00A0>b isn't one of the key's colours")
+  })
+}
+
+// Every character below U+10000 that looks like a space or like nothing, apart from the controls
+// and direction marks that the log escapes for itself.
+const unseen_characters = List
+  .filled_by(0x10000, number => number)
+  .filter_map(number => Char.of(u32(number)))
+  .filter(c => c.is_space() or unicode.is_default_ignorable(c))
+  .filter(c => c != ' ' and not c.is_unsafe_to_print())
+
+test "no error hides a character, wherever its text came from" with scenarios {
+  unseen = unseen_characters[each(0..unseen_characters.size)]
+  with_tool(() => {
+    write_file("bad-meaning", tiny_key + "x{unseen} red red blue blue\n")
+    write_file("bad-colour", tiny_key + "x red red blue{unseen}blue\n")
+    for refused in [
+      run_command("design red{unseen}, blue -n 4"),
+      run_command("weave key o{unseen}"),
+      run_command("weave key{unseen} o"),
+      run_command("weave bad-meaning o"),
+      run_command("weave bad-colour o"),
+      run_command("read key", input: "r{unseen}r r b"),
+    ] {
+      expect not refused.stderr.contains("{unseen}")
+      expect refused.stderr.contains("U+{Int(unseen).hex(4).upper_ascii()}")
+    }
   })
 }
 
