@@ -2,6 +2,7 @@
 // letters, and any others are spare.
 import unicode
 import ./code { Code, Word, uses_only }
+import ./invisible { code_point }
 import ./palette { Palette }
 
 pub type Key {
@@ -135,5 +136,5 @@ pub fn text_of(letters: [Char]) -> Text {
 // How a letter is shown where it stands alone.
 pub fn label(letter: Char) -> Text {
   if letter == ' ' { return "space" }
-  if unicode.is_printable(letter) { "{letter}" } else { "U+{Int(letter).hex(4).upper_ascii()}" }
+  if unicode.is_printable(letter) { "{letter}" } else { code_point(letter) }
 }

@@ -7,6 +7,7 @@ import ./bracelet { Misreading }
 import ./chart
 import ./code { Colour, Length, is_upper_bound }
 import ./families { Families, count_is_upper_bound }
+import ./invisible
 import ./key { Key }
 import ./key_file
 import ./palette { Palette }
@@ -49,7 +50,8 @@ data Failure { problem: Problem, message: Text }
 fn main() -> u8 {
   command = cli.read<Command>("bracelet") catch e { return cli.report(e) }
   run(command) catch failure {
-    return io.report(failure.problem.exit_code, "bracelet: {system.unquoted_line(failure.message)}")
+    message = system.unquoted_line(invisible.spelled_out(failure.message))
+    return io.report(failure.problem.exit_code, "bracelet: {message}")
   }
 
   0
