@@ -4,6 +4,8 @@
 - SPEC.md doesn't say what to do when a code has fewer words than the alphabet has letters. Each letter gets one word, so that all letters take the same number of rows, and a small code has only some of them.
 - SPEC.md doesn't give the budget's unit. It's counted in choices and not in seconds, so that the same command always gives the same key.
 - SPEC.md gives no largest size. The search has tables of every possible word, so it refuses more than 4,194,304 of them (colours to the power of rows), which take up to about 500 MB.
+- Should a bracelet guard against mistakes? SPEC.md spends no rows on that, so a mistake can give another message with no warning. With README.md's key, 45% of the ways to get one row of a letter wrong give another letter, and YE read backwards is D0. With six colours in two rows, ANN backwards is NID. `read` could warn when both directions give a message, and a check word would catch most wrong rows.
+- Should a letter be whatever looks like one character? It's one Unicode character, so the ♥ of an emoji picker is two, and the usual key refuses the second, U+FE0F. `--letters` gives that a word of its own, whose label is blank in the key and the chart. An é that's typed as e and an accent is two as well. Joining them would change the format of a key.
 
 ## Rules that must always hold
 1. No word of a code that I'm offered appears across two of its words laid end to end.
@@ -20,7 +22,8 @@
 - When the backtracking ends, an audit has to agree before the code is called the largest. It puts no word into a code, so it isn't counted in the budget. It adds about a tenth to the time for 4 colours in 4 rows, and less for 2 rows.
 - There have to be at least two colours. A name is one word with no comma, and case doesn't matter.
 - A letter is one printable Unicode character. One that the key only has in the other case is woven in that case.
+- A key or a pattern may begin with a byte-order mark. A no-break or other non-ASCII space doesn't separate colours. An error writes such a space, or an invisible character, by its number, as in `<U+00A0>`.
 - A key is printed even if its code only has room for the start word. If the letters from `--letters` don't fit, no key is printed.
 - A key's words may be in any order, and the spare ones have to be comma-free too. A spare word in a loop is refused.
 - If a loop can't be read but its reverse can, the error says to try the other direction.
-- The exit code is 1 if the letters don't fit, a message has a letter that the key lacks, or a loop isn't a bracelet. It's 2 for a bad argument, colour or key, and 3 if output was lost.
+- The exit code is 1 if the letters don't fit, a message has a letter that the key lacks, or a loop isn't a bracelet. It's 2 for a bad argument, colour or key, and 3 if output was lost. A closed pipe ends it quietly with 141.
