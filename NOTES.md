@@ -1,9 +1,6 @@
 # Notes
 
 ## Open questions
-- SPEC.md doesn't say what to do when a code has fewer words than the alphabet has letters. Each letter gets one word, so that all letters take the same number of rows, and a small code has only some of them.
-- SPEC.md doesn't give the budget's unit. It's counted in choices and not in seconds, so that the same command always gives the same key.
-- SPEC.md gives no largest size. The search has tables of every possible word, so it refuses more than 4,194,304 of them (colours to the power of rows), which take up to about 500 MB.
 - Should a bracelet guard against mistakes? SPEC.md spends no rows on that, so a mistake can give another message with no warning. With README.md's key, 45% of the ways to get one row of a letter wrong give another letter, and YE read backwards is D0. With six colours in two rows, ANN backwards is NID. `read` could warn when both directions give a message, and a check word would catch most wrong rows.
 - Should a letter be whatever looks like one character? It's one Unicode character, so the ♥ of an emoji picker is two, and the usual key refuses the second, U+FE0F. `--letters` gives that a word of its own, whose label is blank in the key and the chart. An é that's typed as e and an accent is two as well. Joining them would change the format of a key.
 
@@ -17,6 +14,9 @@
 7. A key that's printed loads as the same key.
 
 ## Other rules
+- Each letter gets one word, so that all letters take the same number of rows, and a small code carries only some letters.
+- The search refuses more than 4,194,304 possible words (colours to the power of rows). Its tables for that many take up to about 500 MB.
+- The budget is counted in choices and not in seconds, so that the same command always gives the same key.
 - A choice is one word put into a code that's being built. All the workers' choices count toward the budget.
 - Only this run's own evidence makes a code the largest, and never a published result. Above 1,000 families, it doesn't try to rule out every larger code.
 - When the backtracking ends, an audit has to agree before the code is called the largest. It puts no word into a code, so it isn't counted in the budget. It adds about a tenth to the time for 4 colours in 4 rows, and less for 2 rows.
