@@ -177,3 +177,39 @@ test "a designed key weaves a message that's read back from every cut" with scen
     }
   })
 }
+
+// What `design red white blue -n 3` prints when it gives words to these letters.
+fn key_with(letters: Str) -> Text {
+  words = [
+    "red red white", "red red blue", "white red white", "white red blue", "white white blue",
+    "blue red white", "blue red blue", "blue white blue",
+  ]
+  var meanings = letters.char_list().map(letter => "{letter}")
+  meanings.insert(0, "start")
+  meanings.grow_to(words.size, "spare")
+  lines =
+    List.filled_by(words.size, at => "{meanings[at]} {words[at]}".words().map(cell => copy cell))
+  "colours red white blue\n\n{unicode.format_table(lines, [])}"
+}
+
+fn design_for(text: Str) -> CommandResult {
+  run_command("design red white blue -n 3 --letters '{text}'")
+}
+
+const first_three_letters = "red red white red red blue white red white white red blue\n"
+
+test "an emoji picker's heart is one letter" with scenarios {
+  with_tool(() => {
+    write_file("key", key_with("I♥U"))
+    expect run_command("weave key I♥\u{fe0f}U --rows")
+      == CommandResult { stdout: first_three_letters }
+    expect design_for("I♥\u{fe0f}U").stdout == key_with("I♥U")
+  })
+}
+
+test "design spends no word on an invisible letter" with scenarios {
+  with_tool(() => {
+    expect design_for("A\u{3164}B") == refusal(2, "U+3164 can't be a letter, since it's invisible")
+    expect design_for("\t\u{3164}") == design_for("\u{3164}")
+  })
+}
