@@ -213,3 +213,46 @@ test "design spends no word on an invisible letter" with scenarios {
     expect design_for("\t\u{3164}") == design_for("\u{3164}")
   })
 }
+
+// Up to seven of these characters, which is as many as `key_with` has words for.
+fn drawn_text(characters: Str, picks: [u8]) -> Text {
+  choices = characters.char_list()
+  key.text_of(picks.first_items(7).map(pick => choices[Int(pick) % choices.size]))
+}
+
+test "selectors make no difference, wherever they are in a text" (picks: List<u8>) with scenarios {
+  typed = drawn_text("\u{fe0f}♥\u{fe0e}Ii1☺", picks)
+  bare = typed.replace("\u{fe0e}", "").replace("\u{fe0f}", "")
+  with_tool(() => {
+    write_file("key", key_with("I♥1"))
+    expect run_command("weave key '{typed}'") == run_command("weave key '{bare}'")
+    expect design_for(typed) == design_for(bare)
+  })
+}
+
+test "design refuses every other invisible character by its number" with scenarios {
+  ignorable = List
+    .filled_by(0x110000, number => number)
+    .filter_map(number => Char.of(u32(number)))
+    .filter(c => unicode.is_default_ignorable(c) and c != '\u{fe0e}' and c != '\u{fe0f}')
+  with_tool(
+    () => for unseen in ignorable {
+      refused = design_for("A{unseen}B")
+      expect refused.exit_code == 2 and refused.stdout == ""
+      expect refused.stderr.starts_with("bracelet: U+{Int(unseen).hex(4).upper_ascii()} can't be")
+    }
+  )
+}
+
+// Keys with such letters have been given away. NFC would change the last two of them.
+test "a key keeps its invisible letters and loose accents" (picks: List<u8>) with scenarios {
+  letters = "E\u{308}♥\u{fe0f}\u{3164}\u{212b}\u{344}"
+  typed = drawn_text(letters, picks)
+  with_tool(() => {
+    write_file("key", key_with(letters))
+    write_file("digits", key_with("1234567"))
+    rows = run_command("weave key '{typed.replace("E", "e")}' --rows").stdout
+    expect rows == run_command("weave digits '{drawn_text("1234567", picks)}' --rows").stdout
+    expect run_command("read key", input: rows).stdout == "{typed}\n"
+  })
+}
