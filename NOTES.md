@@ -22,6 +22,7 @@
 - When the backtracking ends, an audit has to agree before the code is called the largest. It puts no word into a code, so it isn't counted in the budget. It adds about a tenth to the time for 4 colours in 4 rows, and less for 2 rows.
 - There have to be at least two colours. A name is one word with no comma, and case doesn't matter.
 - A letter is one printable Unicode character. One that the key only has in the other case is woven in that case.
+- To clean a text is to drop every U+FE0E and U+FE0F. `design` cleans the text of `--letters`, and refuses an invisible (default-ignorable) character that's left, by its number and with exit code 2. `weave` only cleans a message that the key can't weave as it is, and then treats it as if the cleaned text had been typed. A key is never cleaned, and may have invisible letters.
 - A key or a pattern may begin with a byte-order mark. A no-break or other non-ASCII space doesn't separate colours. An error writes such a space, or an invisible character, by its number, as in `<U+00A0>`.
 - A key is printed even if its code only has room for the start word. If the letters from `--letters` don't fit, no key is printed.
 - A key's words may be in any order, and the spare ones have to be comma-free too. A spare word in a loop is refused.

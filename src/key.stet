@@ -24,6 +24,7 @@ pub type KeyError =
   | too_few_words(needed: Int, found: Int)
   | repeated_letter(Char)
   | unprintable(Char)
+  | invisible(Char)
 
 pub KeyError is Shown {
   fn text(self) -> Text {
@@ -32,6 +33,7 @@ pub KeyError is Shown {
         "the letters and the start need {needed} words, but the code has {found}"
       :repeated_letter(letter) => "{label(letter)} has two words"
       :unprintable(letter) => "{label(letter)} can't be a letter, since it can't be printed"
+      :invisible(letter) => "{code_point(letter)} can't be a letter, since it's invisible"
     }
   }
 }
@@ -69,13 +71,36 @@ pub fn check_letters(letters: [Char]) {
   }
 }
 
+// The letters that a new key needs for this text. They can't be invisible, though those of a key
+// that's loaded can.
+pub fn letters_to_carry(text: Str) -> List<Char> {
+  letters = letters_in(clean(text))
+  if letters.first_where(letter => unicode.is_default_ignorable(letter)) is some(unseen) {
+    if not unicode.is_printable(unseen) { fail KeyError.unprintable(unseen) }
+    fail KeyError.invisible(unseen)
+  }
+
+  check_letters(letters)
+  letters
+}
+
+// Drops the selectors that ask for a character to be drawn as text or as an emoji.
+fn clean(text: Str) -> Text { text.replace("\u{fe0e}", "").replace("\u{fe0f}", "") }
+
 pub fn Key.start_word(self) -> read Word { @code.words[0] }
 
 // The letters' words, in the same order.
 pub fn Key.letter_words(self) -> [Word] { @code.words[1..@letters.size + 1] }
 
-// The characters of a message. One that the key only has in the other case is changed to that.
+// The letters to weave for a message. It's only cleaned if it can't be woven as it is, since a key
+// may have words for characters that cleaning would remove.
 pub fn Key.letters_for(self, message: Str) -> List<Char> {
+  typed = @match_case(message)
+  if typed.all(letter => @letters.has(letter)) { typed } else { @match_case(clean(message)) }
+}
+
+// The characters of a message. One that the key only has in the other case is changed to that.
+fn Key.match_case(self, message: Str) -> List<Char> {
   claim result.size == message.char_list().size
   claim every at, typed in message.char_list() { @may_weave_as(typed, result[at]) }
 

@@ -79,22 +79,15 @@ fn design(colours: List<Text>, options: Design) {
   }
 
   // A search can be long, so this is tested first.
-  if options.letters is some(text) {
-    key.check_letters(key.letters_in(text)) catch e {
-      fail Failure { problem: :bad_input, message: "{e}" }
-    }
+  wanted = options.letters.map(text => key.letters_to_carry(text)) catch e {
+    fail Failure { problem: :bad_input, message: "{e}" }
   }
 
   finding = search.find_code(families, options.budget)
   proof count_is_upper_bound(families)
   io.print_error(summary(finding, families.count()))
 
-  letters = if options.letters is some(text) {
-    key.letters_in(text)
-  } else {
-    key.usual_letters(finding.code.words.size)
-  }
-
+  letters = wanted else key.usual_letters(finding.code.words.size)
   designed = Key.new(palette, finding.code, letters) catch e {
     fail Failure { problem: :impossible, message: "{e}" }
   }

@@ -72,11 +72,10 @@ test "weave names every letter that the key lacks" with scenarios {
   })
 }
 
-// A keyboard's emoji picker types the heart with U+FE0F after it.
 test "an error shows the character that's wrong, even if it's invisible" with scenarios {
   with_tool(() => {
     write_file("key", tiny_key.replace("h  ", "♥  "))
-    expect run_command("weave key ♥\u{fe0f}") == refusal(1, "the key has no word for <U+FE0F>")
+    expect run_command("weave key ♥\u{fe0d}") == refusal(1, "the key has no word for <U+FE0D>")
     expect run_command("read key r r r b\u{200b}")
       == refusal(2, "b<U+200B> isn't one of the key's colours")
     expect run_command("read key r r r\u{a0}b")
@@ -97,14 +96,21 @@ test "no error hides a character, wherever its text came from" with scenarios {
   with_tool(() => {
     write_file("bad-meaning", tiny_key + "x{unseen} red red blue blue\n")
     write_file("bad-colour", tiny_key + "x red red blue{unseen}blue\n")
-    for refused in [
+    var refusals: List<CommandResult> = [
       run_command("design red{unseen}, blue -n 4"),
-      run_command("weave key o{unseen}"),
       run_command("weave key{unseen} o"),
       run_command("weave bad-meaning o"),
       run_command("weave bad-colour o"),
       run_command("read key", input: "r{unseen}r r b"),
-    ] {
+    ]
+
+    woven = run_command("weave key o{unseen}")
+    match unseen {
+      '\u{fe0e}' | '\u{fe0f}' => expect woven == run_command("weave key o")
+      else => refusals.push(woven)
+    }
+
+    for refused in refusals {
       expect not refused.stderr.contains("{unseen}")
       expect refused.stderr.contains("U+{Int(unseen).hex(4).upper_ascii()}")
     }
