@@ -262,3 +262,26 @@ test "a key keeps its invisible letters and loose accents" (picks: List<u8>) wit
     expect run_command("read key", input: rows).stdout == "{typed}\n"
   })
 }
+
+test "a letter that's pasted with a separate accent is one letter" with scenarios {
+  with_tool(() => {
+    write_file("key", key_with("ZO\u{cb}"))
+    expect run_command("weave key zoe\u{308} --rows")
+      == CommandResult { stdout: first_three_letters }
+    expect run_command("weave key zo\u{308}e\u{308}")
+      == refusal(1, "the key has no word for \u{f6}")
+    expect design_for("ZOE\u{308}♥\u{fe0f}").stdout == key_with("ZO\u{cb}♥")
+
+    // A selector doesn't keep an accent from its letter, but no one character is a Q with this one.
+    expect design_for("E\u{fe0f}\u{308}Q\u{308}").stdout == key_with("\u{cb}Q\u{308}")
+  })
+}
+
+test "a key that has words for an accent and a selector still uses them" with scenarios {
+  with_tool(() => {
+    write_file("key", key_with("E\u{308}♥\u{fe0f}"))
+    expect run_command("weave key E\u{308}♥\u{fe0f} --rows") == CommandResult {
+      stdout: "red red white red red blue white red white white red blue white white blue\n",
+    }
+  })
+}
