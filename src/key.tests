@@ -39,3 +39,21 @@ test "a letter is found by its other case, even if that doesn't change back into
 
 expect letters_in("Anna ♥ Bob") == "Ana ♥Bob".char_list()
 expect ['x', ' ', '\t'].map(letter => label(letter)) == ["x", "space", "U+0009"]
+
+// That's every accented letter and Korean syllable, and signs such as the kelvin. Two kinds of
+// space have another spelling too, but can't be letters.
+test "however a character is spelled, it gets the same letters, and they weave each spelling" {
+  sample = small_key()
+  for number in 0..0x110000 {
+    character = "{Char.of(u32(number)) else continue}"
+    apart = unicode.nfd(character)
+    if apart == character or apart.chars.any(c => c.is_space()) { continue }
+
+    letters = unicode.nfc(character).char_list()
+    key = Key.new(sample.palette, sample.code, letters_to_carry(character))
+    for spelling in [character, apart, text_of(letters)] {
+      expect letters_to_carry(spelling) == letters
+      expect key.letters_for(spelling) == letters
+    }
+  }
+}
