@@ -2,7 +2,6 @@
 
 ## Open questions
 - Should a bracelet guard against mistakes? SPEC.md spends no rows on that, so a mistake can give another message with no warning. With README.md's key, 45% of the ways to get one row of a letter wrong give another letter, and YE read backwards is D0. With six colours in two rows, ANN backwards is NID. `read` could warn when both directions give a message, and a check word would catch most wrong rows.
-- Should a letter be whatever looks like one character? It's one Unicode character, so the ♥ of an emoji picker is two, and the usual key refuses the second, U+FE0F. `--letters` gives that a word of its own, whose label is blank in the key and the chart. An é that's typed as e and an accent is two as well. Joining them would change the format of a key.
 
 ## Rules that must always hold
 1. No word of a code that I'm offered appears across two of its words laid end to end.
@@ -22,7 +21,7 @@
 - When the backtracking ends, an audit has to agree before the code is called the largest. It puts no word into a code, so it isn't counted in the budget. It adds about a tenth to the time for 4 colours in 4 rows, and less for 2 rows.
 - There have to be at least two colours. A name is one word with no comma, and case doesn't matter.
 - A letter is one printable Unicode character. One that the key only has in the other case is woven in that case.
-- To clean a text is to drop every U+FE0E and U+FE0F. `design` cleans the text of `--letters`, and refuses an invisible (default-ignorable) character that's left, by its number and with exit code 2. `weave` only cleans a message that the key can't weave as it is, and then treats it as if the cleaned text had been typed. A key is never cleaned, and may have invisible letters.
+- To clean a text is to drop every U+FE0E and U+FE0F, and then put it in NFC. `design` cleans the text of `--letters`, and refuses an invisible (default-ignorable) character that's left, by its number and with exit code 2. `weave` only cleans a message that the key can't weave as it is, and then treats it as if the cleaned text had been typed. A key is never cleaned, and may have invisible letters.
 - A key or a pattern may begin with a byte-order mark. A no-break or other non-ASCII space doesn't separate colours. An error writes such a space, or an invisible character, by its number, as in `<U+00A0>`.
 - A key is printed even if its code only has room for the start word. If the letters from `--letters` don't fit, no key is printed.
 - A key's words may be in any order, and the spare ones have to be comma-free too. A spare word in a loop is refused.

@@ -84,8 +84,11 @@ pub fn letters_to_carry(text: Str) -> List<Char> {
   letters
 }
 
-// Drops the selectors that ask for a character to be drawn as text or as an emoji.
-fn clean(text: Str) -> Text { text.replace("\u{fe0e}", "").replace("\u{fe0f}", "") }
+// Drops the selectors that ask for a character to be drawn as text or as an emoji, and joins
+// accents to their letters. The selectors go first, since one would keep an accent from joining.
+fn clean(text: Str) -> Text {
+  unicode.nfc(text.replace("\u{fe0e}", "").replace("\u{fe0f}", ""))
+}
 
 pub fn Key.start_word(self) -> read Word { @code.words[0] }
 
@@ -93,7 +96,7 @@ pub fn Key.start_word(self) -> read Word { @code.words[0] }
 pub fn Key.letter_words(self) -> [Word] { @code.words[1..@letters.size + 1] }
 
 // The letters to weave for a message. It's only cleaned if it can't be woven as it is, since a key
-// may have words for characters that cleaning would remove.
+// may have words for characters that cleaning would drop or join.
 pub fn Key.letters_for(self, message: Str) -> List<Char> {
   typed = @match_case(message)
   if typed.all(letter => @letters.has(letter)) { typed } else { @match_case(clean(message)) }

@@ -107,6 +107,8 @@ test "no error hides a character, wherever its text came from" with scenarios {
     woven = run_command("weave key o{unseen}")
     match unseen {
       '\u{fe0e}' | '\u{fe0f}' => expect woven == run_command("weave key o")
+      '\u{2000}' => expect woven == refusal(1, "the key has no word for U+2002")  // That's its NFC.
+      '\u{2001}' => expect woven == refusal(1, "the key has no word for U+2003")
       else => refusals.push(woven)
     }
 
