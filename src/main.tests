@@ -287,3 +287,21 @@ test "a key that has words for an accent and a selector still uses them" with sc
     }
   })
 }
+
+fn warning(other: Str) -> Text { "Read in the other direction, this loop says \"{other}\".\n" }
+
+test "weave and read warn of a loop that says something else the other way round" with scenarios {
+  with_tool(() => {
+    write_file(
+      "key",
+      "colours red white blue gold\n\nstart red red white\nB red red blue\nF red red gold\n",
+    )
+    expect run_command("weave key BFF --rows") == CommandResult {
+      stdout: "red red white red red blue red red gold red red gold\n",
+      stderr: warning("FFB"),
+    }
+
+    expect run_command("read key red red blue red red white red red gold red red gold")
+      == CommandResult { stdout: "FFB\n", stderr: warning("BFF") }
+  })
+}
