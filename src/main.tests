@@ -305,3 +305,55 @@ test "weave and read warn of a loop that says something else the other way round
       == CommandResult { stdout: "FFB\n", stderr: warning("BFF") }
   })
 }
+
+// In these codes a colour is one character. The first word is the start, and then come X, Y and Z.
+// Reads a loop by trying every cut, with none of the program's code.
+fn plain_reading(words: [Str], rows: Str) -> Text? {
+  for at in 0..rows.size {
+    turned = rows[at..] + rows[..at]
+    var meanings = ""
+    for chunk in turned.bytes.chunks(words[0].size) {
+      index = words.find_where(word => word.bytes == chunk)
+      meanings.add(if index is some(found) { "^XYZ"[found..found + 1] } else { "?" })
+    }
+
+    if meanings.strip_prefix("^") is some(message)
+        and not message.has('^')
+        and not message.has('?') {
+      return message
+    }
+  }
+
+  none
+}
+
+test "there's a warning exactly when the other direction gives a different message" with scenarios {
+  // Backwards, their loops are always messages, are now and then, or have no start.
+  words = each("a b c d", "aab aac aad bab", "ab cb ca da", "abc abd bbc bbd").words().list()
+  size = each(0..=3)
+  var message = "", rows = copy words[0]
+  for _ in 0..size {
+    letter = each(0..3)
+    message.add("XYZ"[letter..letter + 1])
+    rows.add(words[letter + 1])
+  }
+
+  other = plain_reading(words, key.text_of(rows.char_list().reversed()))
+  stderr = if other is some(text) and text != message { warning(text) } else { "" }
+  [start, x, y, z] = words.map(word => spaced(word)) else panic("there are four words")
+  with_tool(() => {
+    write_file("key", "colours a b c d\nstart {start}\nX {x}\nY {y}\nZ {z}\n")
+    expect run_command("weave key '{message}' --rows")
+      == CommandResult { stdout: "{spaced(rows)}\n", stderr }
+
+    // It's the woven letters that are compared, and not the text that was typed.
+    charted = run_command("weave key '{message.lower_ascii()}\u{fe0f}'")
+    expect charted.exit_code == 0 and charted.stderr == stderr
+    for at in 0..rows.size {
+      expect run_command("read key", input: spaced(rows[at..] + rows[..at]))
+        == CommandResult { stdout: "{message}\n", stderr }
+    }
+  })
+}
+
+fn spaced(rows: Str) -> Text { rows.char_list().map(colour => "{colour}").join(" ") }
