@@ -1,7 +1,7 @@
 # Notes
 
 ## Open questions
-- Should a bracelet guard against mistakes? SPEC.md spends no rows on that, so a mistake can give another message with no warning. With README.md's key, 45% of the ways to get one row of a letter wrong give another letter, and YE read backwards is D0. With six colours in two rows, ANN backwards is NID. `read` could warn when both directions give a message, and a check word would catch most wrong rows.
+None.
 
 ## Rules that must always hold
 1. No word of a code that I'm offered appears across two of its words laid end to end.
@@ -11,6 +11,9 @@
 5. The search stays within its budget, and gives me the best code that it found.
 6. A pattern that isn't a bracelet of my key is refused, and never read as a guess.
 7. A key that's printed loads as the same key.
+8. Every key that I've already given away still loads, and weaves and reads all that it did, with the same rows and messages.
+9. A key from `--letters TEXT` always weaves that TEXT.
+10. I'm warned exactly when the other direction gives a different message.
 
 ## Other rules
 - Each letter gets one word, so that all letters take the same number of rows, and a small code carries only some letters.
@@ -26,4 +29,6 @@
 - A key is printed even if its code only has room for the start word. If the letters from `--letters` don't fit, no key is printed.
 - A key's words may be in any order, and the spare ones have to be comma-free too. A spare word in a loop is refused.
 - If a loop can't be read but its reverse can, the error says to try the other direction.
+- The warning about the other direction comes before the output. It has the other message just as `read` would print it, with nothing escaped.
+- No rows are spent on guarding against mistakes, so a wrong row can give another message with no warning.
 - The exit code is 1 if the letters don't fit, a message has a letter that the key lacks, or a loop isn't a bracelet. It's 2 for a bad argument, colour or key, and 3 if output was lost. A closed pipe ends it quietly with 141.

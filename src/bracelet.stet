@@ -87,6 +87,12 @@ pub fn read(key: Key, rows: [Colour]) -> Reading {
   Reading { message, start }
 }
 
+// What a loop that says this message says in the other direction, if that's a different one.
+pub fn other_message(key: Key, rows: [Colour], message: [Char]) -> List<Char>? {
+  backwards = read(key, rows.reversed()) catch _ { return none }
+  if backwards.message == message { none } else { backwards.message }
+}
+
 // Weaves a message, cuts the loop, writes its colours down and reads them back. This is here for
 // its claim, and only tests call it.
 pub fn woven_and_read(key: Key, message: [Char], cut_at: Size) -> List<Char> {

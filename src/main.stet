@@ -118,6 +118,7 @@ fn weave(chosen: Key, text: Str, options: Weave) {
     fail Failure { problem: :impossible, message: "the key has no word for {missing}" }
   }
 
+  warn_of_other_message(chosen, rows, message)
   if options.rows {
     print(chosen.palette.format_rows(rows))
   } else {
@@ -135,7 +136,15 @@ fn read(chosen: Key, colours: List<Text>) {
     fail Failure { problem: :impossible, message: explain(misreading, chosen, rows) }
   }
 
+  warn_of_other_message(chosen, rows, reading.message)
   print("{key.text_of(reading.message)}\n")
+}
+
+// This comes before the output, since a closed pipe would end the program without it.
+fn warn_of_other_message(chosen: Key, rows: [Colour], message: [Char]) {
+  if bracelet.other_message(chosen, rows, message) is some(other) {
+    io.print_error("Read in the other direction, this loop says \"{key.text_of(other)}\".")
+  }
 }
 
 fn explain(misreading: Misreading, chosen: Key, rows: [Colour]) -> Text {
