@@ -89,6 +89,10 @@ pub fn read(key: Key, rows: [Colour]) -> Reading {
 
 // What a loop that says this message says in the other direction, if that's a different one.
 pub fn other_message(key: Key, rows: [Colour], message: [Char]) -> List<Char>? {
+  claim every other: List<Char> {
+    (result == other) == (carries(key, rows.reversed(), other) and other != message)
+  }
+
   backwards = read(key, rows.reversed()) catch _ { return none }
   if backwards.message == message { none } else { backwards.message }
 }

@@ -74,6 +74,16 @@ pub fn check_letters(letters: [Char]) {
 // The letters that a new key needs for this text. They can't be invisible, though those of a key
 // that's loaded can.
 pub fn letters_to_carry(text: Str) -> List<Char> {
+  claim if succeeds {
+    every letter in result { not unicode.is_default_ignorable(letter) }
+  }
+
+  claim every key: Key {
+    if succeeds and key.letters == result {
+      every letter in key.letters_for(text) { key.letters.has(letter) }
+    }
+  }
+
   letters = letters_in(clean(text))
   if letters.first_where(letter => unicode.is_default_ignorable(letter)) is some(unseen) {
     if not unicode.is_printable(unseen) { fail KeyError.unprintable(unseen) }
@@ -98,14 +108,19 @@ pub fn Key.letter_words(self) -> [Word] { @code.words[1..@letters.size + 1] }
 // The letters to weave for a message. It's only cleaned if it can't be woven as it is, since a key
 // may have words for characters that cleaning would drop or join.
 pub fn Key.letters_for(self, message: Str) -> List<Char> {
+  claim if @can_weave(message.char_list()) {
+    @is_woven_as(message.char_list(), result)
+  } else {
+    @is_woven_as(clean(message).char_list(), result)
+  }
+
   typed = @match_case(message)
   if typed.all(letter => @letters.has(letter)) { typed } else { @match_case(clean(message)) }
 }
 
 // The characters of a message. One that the key only has in the other case is changed to that.
 fn Key.match_case(self, message: Str) -> List<Char> {
-  claim result.size == message.char_list().size
-  claim every at, typed in message.char_list() { @may_weave_as(typed, result[at]) }
+  claim @is_woven_as(message.char_list(), result)
 
   message.char_list().map(typed => @letter_for(typed))
 }
@@ -123,6 +138,19 @@ fn Key.letter_for(self, typed: Char) -> Char {
   }
 
   typed
+}
+
+// The key has each character, in one case or the other.
+spec fn Key.can_weave(self, message: [Char]) -> Bool {
+  every typed in message {
+    any letter in @letters {
+      letter == typed or is_case_of(letter, typed) or is_case_of(typed, letter)
+    }
+  }
+}
+
+spec fn Key.is_woven_as(self, message: [Char], woven: [Char]) -> Bool {
+  woven.size == message.size and every at, typed in message { @may_weave_as(typed, woven[at]) }
 }
 
 // A character stays as it was typed, unless the key only has it in another case. Then it has to

@@ -3,6 +3,7 @@ import cli
 import io
 import system
 import terminal
+import unicode
 import ./bracelet { Misreading }
 import ./chart
 import ./code { Colour, Length, is_upper_bound }
@@ -71,6 +72,14 @@ fn design(colours: List<Text>, options: Design) {
     is_upper_bound(family_count, colours.size, options.length)
       and (finding.verdict is :unproved
         or is_upper_bound(finding.code.words.size, colours.size, options.length))
+  }
+
+  // A key that's designed for a text weaves it, and has no invisible letter.
+  claim before key_file.format(printed) {
+    if options.letters is some(text) {
+      (every letter in printed.letters_for(text) { printed.letters.has(letter) })
+        and every letter in printed.letters { not unicode.is_default_ignorable(letter) }
+    }
   }
 
   palette = Palette.new(colours) catch e { fail Failure { problem: :bad_input, message: "{e}" } }
