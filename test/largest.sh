@@ -4,17 +4,32 @@ set -eu
 
 message=$(yes 'FRIENDS FOR EVER' | head -n 5000 | tr '\n' ' ')
 
+# A warning quotes a whole message, so standard error is saved, and only shown on a failure.
+quietly() { "$PROGRAM" "$@" 2> err || { cut -c 1-200 err >&2; return 1; }; }
+
 round_trip() {
   "$PROGRAM" design "$@" > key
-  "$PROGRAM" weave key "$message" > chart
-  "$PROGRAM" weave key "$message" --rows | tr ' ' '\n' > rows
+  quietly weave key "$message" > chart
+  quietly weave key "$message" --rows | tr ' ' '\n' > rows
   [ "$(wc -l < chart)" -gt "$(wc -l < rows)" ]
 
   # Cut the loop in the middle of a word.
-  { tail -n +1002 rows; head -n 1001 rows; } | "$PROGRAM" read key > got
+  { tail -n +1002 rows; head -n 1001 rows; } | quietly read key > got
   printf '%s\n' "$message" | cmp - got
 }
 
 round_trip red white blue gold -n 11
 round_trip red white -n 22 --budget 400000
 round_trip $(seq -f 'c%g' 2048) -n 2 --budget 4000000
+
+# A message that nearly fills an argument, has to be cleaned, and reads both ways. It's E with a
+# separate accent and then an emoji picker's heart, 14,000 times.
+repeated() { yes "$(printf "$1")" | head -n 14000 | tr -d '\n'; }
+message=$(repeated 'E\314\210♥\357\270\217')
+"$PROGRAM" design red white blue gold -n 3 --letters "$message" > key
+printf 'Read in the other direction, this loop says "%s".\n' "$(repeated '♥Ë')" > warning
+quietly weave key "$message" --rows > rows
+cmp warning err
+quietly read key < rows > got
+cmp warning err
+printf '%s\n' "$(repeated 'Ë♥')" | cmp - got
