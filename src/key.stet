@@ -58,7 +58,7 @@ pub fn Key.new(take palette: Palette, take code: Code, take letters: List<Char>)
   Key { palette, code, letters }
 }
 
-pub fn check_letters(letters: [Char]) {
+fn check_letters(letters: [Char]) {
   claim succeeds == are_letters(letters)
 
   var seen = Set<Char>()
