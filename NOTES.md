@@ -1,7 +1,7 @@
 # Notes
 
 ## Open questions
-None.
+- A loop with no check word should be refused. But if its last letter happens to be the check word of the letters before it, then it's exactly the bracelet of that shorter message. Rule 2 wins, and it reads as that message. Is that acceptable? Only a different kind of check word could avoid it.
 
 ## Rules that must always hold
 1. No word of a code that I'm offered appears across two of its words laid end to end.
@@ -13,7 +13,10 @@ None.
 7. A key that's printed loads as the same key.
 8. Every key that I've already given away still loads, and weaves and reads all that it did, with the same rows and messages.
 9. A key from `--letters TEXT` always weaves that TEXT.
-10. I'm warned exactly when the other direction gives a different message.
+10. I'm warned exactly when the other direction gives a different message. `repair` warns me even if the loop doesn't read forwards.
+11. With a checked key, my bracelet is always refused if one row has the wrong colour.
+12. Reordering a key's lines, or giving a spare word a letter, changes none of its bracelets.
+13. If one wrong, extra or missing row stops my bracelet from reading, `repair` lists my message. Every repair that it lists gives the message beside it.
 
 ## Other rules
 - Each letter gets one word, so that all letters take the same number of rows, and a small code carries only some letters.
@@ -26,9 +29,12 @@ None.
 - A letter is one printable Unicode character. One that the key only has in the other case is woven in that case.
 - To clean a text is to drop every U+FE0E and U+FE0F, and then put it in NFC. `design` cleans the text of `--letters`, and refuses an invisible (default-ignorable) character that's left, by its number and with exit code 2. `weave` only cleans a message that the key can't weave as it is, and then treats it as if the cleaned text had been typed. A key is never cleaned, and may have invisible letters.
 - A key or a pattern may begin with a byte-order mark. A no-break or other non-ASCII space doesn't separate colours. An error writes such a space, or an invisible character, by its number, as in `<U+00A0>`.
-- A key is printed even if its code only has room for the start word. If the letters from `--letters` don't fit, no key is printed.
-- A key's words may be in any order, and the spare ones have to be comma-free too. A spare word in a loop is refused.
-- If a loop can't be read but its reverse can, the error says to try the other direction.
+- A key is printed even if its code only has room for the start word, unless it's checked. If the letters from `--letters` don't fit, no key is printed.
+- A key's words may be in any order, and the spare ones have to be comma-free too. A spare word in a loop is refused, unless it's the check word.
+- A key is checked if it has the line `checked`, in small letters, anywhere below its colours. It's a bad key if it has two, or has no word besides the start.
+- A checked key's bracelet ends with a check word, even if its message is empty. README.md says which word that is. If only that word is wrong or missing, the error from `read` has the word "check", even if the slip makes a second start word or leaves part of a word.
+- If a loop can't be read but its reverse can, the error says to try the other direction. For any other loop that it refuses, `read` suggests `repair`.
+- `repair` lists its repairs by row, then as change, take out and add, then in the order of the key's colours. It gives only the first for each message. A row that's missing after the last is before row 1, and so is the only row of a loop that's typed with none.
 - The warning about the other direction comes before the output. It has the other message just as `read` would print it, with nothing escaped.
-- No rows are spent on guarding against mistakes, so a wrong row can give another message with no warning.
-- The exit code is 1 if the letters don't fit, a message has a letter that the key lacks, or a loop isn't a bracelet. It's 2 for a bad argument, colour or key, and 3 if output was lost. A closed pipe ends it quietly with 141.
+- A key that isn't checked spends no rows on guarding against mistakes, so a wrong row can give another message with no warning.
+- The exit code is 1 if the letters don't fit, a checked key would have only the start, a message has a letter that the key lacks, `read` is given a loop that isn't a bracelet, or `repair` finds no repair. It's 2 for a bad argument, colour or key, and 3 if output was lost. A closed pipe ends it quietly with 141.
