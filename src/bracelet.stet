@@ -1,4 +1,5 @@
-// A bracelet is a loop of rows: the start word, and then a word for each letter of the message.
+// A bracelet is a loop of rows: the start word, and then a word for each letter of the message. If
+// its key is checked, it ends with a check word.
 import ./code { Colour }
 import ./key { Key }
 
@@ -13,15 +14,27 @@ pub type Misreading =
   | partial_word
   | no_start
   | not_a_letter(Size)  // It has the position of the word's first row.
+  | wrong_check         // A missing one looks the same, since the last letter is taken for it.
 
 // Says that these rows, from the first, are the bracelet of this message.
 pub spec fn spells(key: Key, rows: [Colour], message: [Char]) -> Bool {
   length = key.code.length
-  rows.size == (message.size + 1) * length
+  rows.size == (message.size + 1 + key.check_count()) * length
     and rows[..length] == key.code.words[0]
     and every i in 0..message.size {
       stands_for(key, rows[(i + 1) * length..(i + 2) * length], message[i])
     }
+    and (not key.is_checked or is_check_of(key, rows[rows.size - length..], message))
+}
+
+pub spec fn is_check_of(key: Key, word: [Colour], message: [Char]) -> Bool {
+  key.is_checked and word == key.numbered[sum_of(key, message) % key.numbered.size]
+}
+
+pub spec fn sum_of(key: Key, message: [Char]) -> Int {
+  claim result >= 0
+
+  message.sum(letter => key.number_of(letter))
 }
 
 pub spec fn stands_for(key: Key, word: [Colour], letter: Char) -> Bool {
@@ -64,6 +77,7 @@ pub fn weave(key: Key, message: [Char]) -> List<Colour> {
     rows.extend(key.letter_words()[index])
   }
 
+  if key.is_checked { rows.extend(key.check_word(key.total_of(message))) }
   rows
 }
 
@@ -137,11 +151,16 @@ fn read_letters(key: Key, rows: [Colour]) -> List<Char> {
 
   length = key.code.length
   var message = List<Char>()
-  for word in 1..rows.size / length {
+  for word in 1..rows.size / length - key.check_count() {
     proof is_letter(key, rows, word)
     index = key.letter_words().find(rows[word * length..(word + 1) * length])
       else fail NotALetter { row: word * length }
     message.push(key.letters[index])
+  }
+
+  // If the start is the only word, it's refused here, since it's never a check word.
+  if key.is_checked and rows[rows.size - length..] != key.check_word(key.total_of(message)) {
+    fail Misreading.wrong_check
   }
 
   message

@@ -1,5 +1,5 @@
 import ./plain { words_of }
-import ./samples { small_key }
+import ./samples { checked_key, small_key }
 
 fn rows_of(digits: Str) -> List<Colour> { words_of(digits).flat_map(word => word) }
 
@@ -12,7 +12,7 @@ test "a bracelet is the start word and then the letters" {
 type LetterIndex = Size where it < 4
 
 test "a loop that's cut at any row reads the same" (indexes: List<LetterIndex>) {
-  key = small_key()
+  key = each(small_key(), checked_key())
   message = indexes.map(index => key.letters[index])
   rows = weave(key, message)
   for at in 0..rows.size {
@@ -30,4 +30,31 @@ test "what isn't a bracelet is refused" {
   expect read(key, rows_of("001 222")) fails :not_a_letter(3)
   expect read(key, rows_of("2 001 002 20")) fails :not_a_letter(7)  // 202 is spare.
   expect read(key, rows_of("001 002 001")) fails :not_a_letter(6)   // It has two starts.
+}
+
+test "a checked key's bracelet ends with its check word" {
+  expect weave(checked_key(), []) == rows_of("001 002")
+  expect weave(checked_key(), "BA é".char_list()) == rows_of("001 101 002 102 112 002")
+  expect weave(checked_key(), "BB".char_list()) == rows_of("001 101 101 202")
+}
+
+test "a check word has to be there and be right, and only it may be spare" {
+  key = checked_key()
+  expect read(key, rows_of("001 101 101 202")).message == ['B', 'B']
+  expect read(key, rows_of("001 101 101 {each("", "002", "222", "001")}")) fails :wrong_check
+  expect read(key, rows_of("001")) fails :wrong_check
+  expect read(key, rows_of("001 202 002")) fails :not_a_letter(3)
+}
+
+test "a checked bracelet with one wrong row is refused" (indexes: List<LetterIndex>, cut_at: u16) {
+  key = checked_key()
+  woven = weave(key, indexes.map(index => key.letters[index]))
+  at = Int(cut_at) % woven.size
+  for row in 0..woven.size {
+    for shift in 1..3 {
+      var rows = woven[at..] + woven[..at]
+      rows[row] = (rows[row] + shift) % 3
+      expect read(key, rows) fails _
+    }
+  }
 }

@@ -16,7 +16,7 @@ const instructions = """
 
 // The rows are the woven message.
 pub fn draw(key: Key, message: [Char], rows: [Colour], support: colors.ColorSupport) -> Text {
-  require rows.size == (message.size + 1) * key.code.length
+  require rows.size == (message.size + 1 + key.check_count()) * key.code.length
 
   length = key.code.length
   names = key.palette.names
@@ -29,14 +29,16 @@ pub fn draw(key: Key, message: [Char], rows: [Colour], support: colors.ColorSupp
     chart.add(
       "{"{row + 1}".pad_start(number_width)}  {threads[colour]}  {bracket(row % length, length)}"
     )
-    if row % length == 0 {
-      chart.add(if row == 0 { " start" } else { " {label(message[row / length - 1])}" })
-    }
-
+    if row % length == 0 { chart.add(" {meaning_of(message, row / length)}") }
     chart.add("\n")
   }
 
   "{chart}\nRows of each thread: {totals(names, rows)}.\n{instructions}\n"
+}
+
+fn meaning_of(message: [Char], word: Int) -> Text {
+  if word == 0 { return "start" }
+  if word <= message.size { label(message[word - 1]) } else { "check" }
 }
 
 // A row of knots and the thread's name. They're in colour if the name is one that CSS knows.

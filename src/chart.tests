@@ -42,7 +42,7 @@ test "knotting the chart's rows gives the message, wherever it's cut" (picks: Li
   (colours, length) = sim.one_of([(12, 1), (10, 2), (4, 3), (3, 4), (2, 7)])
   code = search.find_code(Families.new(colours, length), 100).code
   palette = Palette.new(List.filled_by(colours, colour => "c{colour * colour}"))
-  designed = Key.new(palette, code, key.usual_letters(code.words.size))
+  designed = Key.new(palette, code, key.usual_letters(code.words.size), each(false, true))
   message = picks.map(pick => designed.letters[Int(pick) % designed.letters.size])
   chart = draw(designed, message, bracelet.weave(designed, message), :plain)
 
@@ -56,5 +56,6 @@ test "knotting the chart's rows gives the message, wherever it's cut" (picks: Li
 
   cut = Int(at) % knotted.size
   expect bracelet.read(designed, knotted[cut..] + knotted[..cut]).message == message
+  if designed.is_checked { expect labels.pop() == "check" }
   expect labels[0] == "start" and labels[1..] == message.map(letter => label(letter))
 }

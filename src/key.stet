@@ -1,5 +1,5 @@
 // A key gives meanings to a code's words. The first marks the start of a message, the next ones are
-// letters, and any others are spare.
+// letters, and any others are spare. A checked key also gives each message a check word.
 import unicode
 import ./code { Code, Word, uses_only }
 import ./invisible { code_point }
@@ -9,6 +9,11 @@ pub type Key {
   pub readonly palette: Palette,
   pub readonly code: Code,
   pub readonly letters: List<Char>,
+  pub readonly is_checked: Bool,
+  // All the words but the start, in dictionary order. A key that isn't checked numbers none.
+  pub readonly numbered: List<Word>,
+  // Where each letter's word is among those, counting from 1.
+  numbers: Map<Char, Size>,
 }
   claim @letters.size < @code.words.size
   claim are_letters(@letters)
@@ -22,6 +27,7 @@ pub spec fn are_letters(letters: [Char]) -> Bool {
 
 pub type KeyError =
   | too_few_words(needed: Int, found: Int)
+  | no_check_word
   | repeated_letter(Char)
   | unprintable(Char)
   | invisible(Char)
@@ -31,6 +37,7 @@ pub KeyError is Shown {
     match self {
       :too_few_words(needed, found) =>
         "the letters and the start need {needed} words, but the code has {found}"
+      :no_check_word => "a checked key needs a word besides the start"
       :repeated_letter(letter) => "{label(letter)} has two words"
       :unprintable(letter) => "{label(letter)} can't be a letter, since it can't be printed"
       :invisible(letter) => "{code_point(letter)} can't be a letter, since it's invisible"
@@ -41,13 +48,22 @@ pub KeyError is Shown {
 const in_order = " ABCDEFGHIJKLMNOPQRSTUVWXYZ0123456789.,!?'-&:()♥"
 const by_usefulness = " ETAOINSHRDLCUMWFGYPBVKJXQZ♥.!?,'0123456789-&:()"
 
-pub fn Key.new(take palette: Palette, take code: Code, take letters: List<Char>) -> Key {
+pub fn Key.new(
+  take palette: Palette,
+  take code: Code,
+  take letters: List<Char>,
+  is_checked: Bool = false,
+) -> Key {
   proved require every word in code.words { uses_only(word, palette.names.size) }
-  claim succeeds == ((old letters).size < (old code).words.size and are_letters(old letters))
+  claim succeeds
+    == ((old letters).size < (old code).words.size
+      and are_letters(old letters)
+      and (not is_checked or (old code).words.size > 1))
   claim if succeeds {
     identical(result.palette, old palette)
       and result.code == old code
       and result.letters == old letters
+      and result.is_checked == is_checked
   }
 
   if letters.size >= code.words.size {
@@ -55,7 +71,18 @@ pub fn Key.new(take palette: Palette, take code: Code, take letters: List<Char>)
   }
 
   check_letters(letters)
-  Key { palette, code, letters }
+  if not is_checked {
+    return Key { palette, code, letters, is_checked, numbered: [], numbers: Map() }
+  }
+
+  if code.words.size == 1 { fail KeyError.no_check_word }
+  numbered = code.words[1..].sorted()
+  var numbers = Map<Char, Size>()
+  for index, letter in letters {
+    numbers[letter] = numbered.partition_point(word => word < code.words[index + 1]) + 1
+  }
+
+  Key { palette, code, letters, is_checked, numbered, numbers }
 }
 
 fn check_letters(letters: [Char]) {
@@ -104,6 +131,23 @@ pub fn Key.start_word(self) -> read Word { @code.words[0] }
 
 // The letters' words, in the same order.
 pub fn Key.letter_words(self) -> [Word] { @code.words[1..@letters.size + 1] }
+
+// How many check words each bracelet has.
+pub fn Key.check_count(self) -> Size {
+  if @is_checked { 1 } else { 0 }
+}
+
+// What a letter adds to the total that chooses the check word. Only a checked key's letters count.
+pub fn Key.number_of(self, letter: Char) -> Size { @numbers.get(letter) else 0 }
+
+pub fn Key.total_of(self, message: [Char]) -> Int { message.sum(letter => @number_of(letter)) }
+
+// The check word of a message whose letters' numbers add up to this.
+pub fn Key.check_word(self, total: Int) -> read Word {
+  require @is_checked, total >= 0
+
+  @numbered[total % @numbered.size]
+}
 
 // The letters to weave for a message. It's only cleaned if it can't be woven as it is, since a key
 // may have words for characters that cleaning would drop or join.

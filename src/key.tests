@@ -57,3 +57,17 @@ test "however a character is spelled, it gets the same letters, and they weave e
     }
   }
 }
+
+test "words are numbered in dictionary order, with the spare ones and without the start" {
+  code = Code.of(words_of("102 202 001 112 101 002"), 3)
+  key = Key.new(small_key().palette, code, ['X', 'Y', 'Z'], is_checked: true)
+  expect key.letters.map(letter => key.number_of(letter)) == [5, 1, 4]
+  expect List.filled_by(6, total => copy key.check_word(total))
+    == words_of("001 002 101 112 202 001")
+}
+
+test "a checked key needs a word besides the start, though it needs no letter" {
+  palette = small_key().palette
+  expect Key.new(palette, Code.of([[0]], 1), [], is_checked: true) fails :no_check_word
+  expect Key.new(palette, Code.of([[0], [1]], 1), [], is_checked: true).check_word(0) == [1]
+}

@@ -161,6 +161,7 @@ fn explain(misreading: Misreading, chosen: Key, rows: [Colour]) -> Text {
     :partial_word => "each word has {chosen.code.length} rows, but the loop has {rows.size}"
     :no_start => "the start word isn't in this loop"
     :not_a_letter(row) => "the word that begins at row {row + 1} isn't a letter"
+    :wrong_check => "the check word is missing, or doesn't match the letters"
   }
 
   _ = bracelet.read(chosen, rows.reversed()) catch _ { return reason }

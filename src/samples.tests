@@ -10,6 +10,12 @@ pub fn small_key() -> Key {
   Key.new(Palette.new(["red", "white", "blue"]), code, "AB é".char_list())
 }
 
+// Its words are numbered from 1 for A to 5 for the spare one.
+pub fn checked_key() -> Key {
+  key = small_key()
+  Key.new(key.palette, key.code, key.letters, is_checked: true)
+}
+
 pub fn family_with(families: Families, word: WordId) -> FamilyId {
   FamilyId((families.candidates().find(word) else panic("it's in no family")) / families.length)
 }
