@@ -1,5 +1,6 @@
 // A key as text, which a person can read and edit. The first line is "colours" and their names.
 // Each other line is a meaning and then a word. A meaning is start, space, spare or one character.
+// A checked key also has the line "checked".
 import unicode
 import ./code { Code, Flaw, Word, uses_only }
 import ./fields {
@@ -23,7 +24,9 @@ pub fn format(key: Key) -> Text {
   claim is_written(key, result)
 
   widths = widths_of(key)
-  var text = "colours {key.palette.names.join(" ")}\n\n"
+  var text = "colours {key.palette.names.join(" ")}\n"
+  if key.is_checked { text.add("checked\n") }
+  text.push('\n')
   proof heading_is_written(key, text)
   for word in 0..key.code.words.size {
     invariant is_written_up_to(key, text, word)
@@ -107,7 +110,7 @@ pub fn parse(text: Str) -> Key {
   }
 
   palette = parse_heading(lines[heading], heading + 1)
-  var entries = List<Entry>()
+  var entries = List<Entry>(), is_checked = false
   for index in heading + 1..lines.size {
     invariant every entry in entries { uses_only(entry.word, palette.names.size) }
     invariant every key: Key {
@@ -120,10 +123,18 @@ pub fn parse(text: Str) -> Key {
       if is_written(key, text) and index >= 2 { is_entry(key, lines[index], index - 2) }
     }
 
-    if not lines[index].is_blank() { entries.push(parse_entry(palette, lines[index], index + 1)) }
+    if says_checked(lines[index]) {
+      if is_checked {
+        fail bad_line(index + 1, "another line already says checked")
+      }
+
+      is_checked = true
+    } else if not lines[index].is_blank() {
+      entries.push(parse_entry(palette, lines[index], index + 1))
+    }
   }
 
-  key_of(palette, entries)
+  key_of(palette, entries, is_checked)
 }
 
 // A key that's printed loads as the same key. This is here for its claim, and only tests call it.
@@ -134,7 +145,10 @@ pub fn printed_and_loaded(key: Key) -> Key {
 }
 
 pub spec fn is_same(a: Key, b: Key) -> Bool {
-  a.palette.names == b.palette.names and a.code == b.code and a.letters == b.letters
+  a.palette.names == b.palette.names
+    and a.code == b.code
+    and a.letters == b.letters
+    and a.is_checked == b.is_checked
 }
 
 fn parse_heading(line: Str, line_number: Int) -> Palette {
@@ -151,6 +165,8 @@ fn parse_heading(line: Str, line_number: Int) -> Palette {
 
   Palette.new(names) catch e { fail bad_line(line_number, "{e}") }
 }
+
+fn says_checked(line: Str) -> Bool { line.trim() == "checked" }
 
 fn parse_entry(palette: Palette, line: Str, line_number: Int) -> Entry {
   claim if succeeds { uses_only(result.word, palette.names.size) }
@@ -183,7 +199,7 @@ fn parse_meaning(field: Str) -> Meaning? {
   }
 }
 
-fn key_of(take palette: Palette, take entries: List<Entry>) -> Key {
+fn key_of(take palette: Palette, take entries: List<Entry>, is_checked: Bool) -> Key {
   proved require every entry in entries { uses_only(entry.word, palette.names.size) }
   claim every key: Key {
     if key.palette.names == (old palette).names and are_all_entries(key, old entries) {
@@ -203,7 +219,7 @@ fn key_of(take palette: Palette, take entries: List<Entry>) -> Key {
   }
 
   letters = entries.filter_map(entry => entry.meaning.as_letter())
-  Key.new(palette, code, letters) catch e { fail BadKey { reason: "{e}" } }
+  Key.new(palette, code, letters, is_checked) catch e { fail BadKey { reason: "{e}" } }
 }
 
 // The start comes first and the spare words last.

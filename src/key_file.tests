@@ -1,5 +1,7 @@
+import random
+import ./bracelet
 import ./key { text_of }
-import ./samples { small_key }
+import ./samples { checked_key, small_key }
 
 const sample = """
   colours red white blue
@@ -55,9 +57,10 @@ test "a key is read back whole, even if its names look like one another or like 
   names: List<Text> =
     each(["start", "spare", "colours"], ["blue", "bluebell", "B"], ["\u{301}", "\u{fe0f}", "赤"])
   letters = each("", " ", "\u{301}#sS,").char_list()
-  key = Key.new(Palette.new(names), small_key().code, letters)
+  key = Key.new(Palette.new(names), small_key().code, letters, each(false, true))
   loaded = printed_and_loaded(key)
   expect loaded.palette.names == names and loaded.code == key.code and loaded.letters == letters
+  expect loaded.is_checked == key.is_checked
 }
 
 test "a key that's written by hand may be in any order, with short names" {
@@ -90,4 +93,25 @@ test problem_with {
 test "a key that isn't comma-free is refused, even if the fault is in a spare word" {
   expect problem_with("colours a b c d\nspare b c\nstart a b\nX c d")
     == "line 2: not comma-free: this word appears 1 row into the words of lines 3 and 4"
+}
+
+test "a checked key says so once, below its colours, and has a word besides the start" {
+  expect problem_with("colours a b\r\nstart a\r\n\t checked \r\nspare b") == "none"
+  expect problem_with("colours a b\nchecked\nstart a\nX b\nchecked")
+    == "line 5: another line already says checked"
+  expect problem_with("checked\ncolours a b\nstart a\nX b")
+    == "line 1: a key begins with the word colours"
+  expect problem_with("colours a b\nstart a\nchecked b")
+    == "line 3: checked isn't start, space, spare or one character"
+  expect problem_with("colours a b\nchecked\nstart a")
+    == "a checked key needs a word besides the start"
+}
+
+test "reordering lines and lettering a spare word change no bracelet" (seed: u32, picks: List<u8>) {
+  key = checked_key()
+  text = format(key).replace("spare", each("spare", "Z"))
+  var lines = text.lines(), rng = random.new(seed)
+  rng.shuffle(edit lines[1..])
+  message = picks.map(pick => key.letters[Int(pick) % key.letters.size])
+  expect bracelet.weave(parse(lines.join("\n")), message) == bracelet.weave(key, message)
 }

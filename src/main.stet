@@ -25,6 +25,7 @@ data Design {
   length: Length,                // the number of rows in each word
   letters: Text?,                // give words to the characters of this text, and no others
   budget: Choices = 20_000_000,  // the most choices that the search may try
+  checked: Bool,                 // end each bracelet with a word that catches a wrong row
 }
 
 data Weave {
@@ -97,7 +98,7 @@ fn design(colours: List<Text>, options: Design) {
   io.print_error(summary(finding, families.count()))
 
   letters = wanted else key.usual_letters(finding.code.words.size)
-  designed = Key.new(palette, finding.code, letters) catch e {
+  designed = Key.new(palette, finding.code, letters, options.checked) catch e {
     fail Failure { problem: :impossible, message: "{e}" }
   }
 

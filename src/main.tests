@@ -2,8 +2,10 @@
 import unicode
 import server/scenarios { CommandResult, run_command, write_file }
 
-fn with_tool(scene: fn()) {
-  scenarios.run(main, autostart: false, files: [("key", tiny_key)], scene)
+fn with_tool(scene: fn()) { with_key(tiny_key, scene) }
+
+fn with_key(text: Str, scene: fn()) {
+  scenarios.run(main, autostart: false, files: [("key", text)], scene)
 }
 
 fn refusal(exit_code: u8, message: Str) -> CommandResult {
@@ -357,3 +359,92 @@ test "there's a warning exactly when the other direction gives a different messa
 }
 
 fn spaced(rows: Str) -> Text { rows.char_list().map(colour => "{colour}").join(" ") }
+
+const checked_key = """
+  colours red white blue
+  checked
+
+  start  red    red    white
+  H      red    red    blue
+  I      white  red    white
+  space  white  red    blue
+  M      white  white  blue
+  A      blue   red    white
+  spare  blue   red    blue
+  spare  blue   white  blue
+
+  """
+
+test "design --checked adds a line to the key, if there's a word to check with" with scenarios {
+  with_tool(() => {
+    designed = run_command("design red white blue -n 3 --checked --letters 'HI MA'")
+    expect designed == CommandResult { ..design_for("HI MA"), stdout: checked_key }
+    expect run_command("design red blue -n 2 --checked") == CommandResult {
+      exit_code: 1,
+      stderr: "Found 1 word in 1 choice.\n{every_family}\nbracelet: a checked key needs a word besides the start\n",
+    }
+
+    write_file("key", run_command("design red blue -n 2").stdout + "checked\n")
+    expect run_command("read key r b")
+      == refusal(2, "key: a checked key needs a word besides the start")
+  })
+}
+
+test "the chart labels the check word, and counts its rows" with scenarios {
+  chart = """
+    "HA" in 12 rows
+
+     1  ●●●●●●  red    ┐ start
+     2  ●●●●●●  red    │
+     3  ○○○○○○  white  ┘
+     4  ●●●●●●  red    ┐ H
+     5  ●●●●●●  red    │
+     6  ◆◆◆◆◆◆  blue   ┘
+     7  ◆◆◆◆◆◆  blue   ┐ A
+     8  ●●●●●●  red    │
+     9  ○○○○○○  white  ┘
+    10  ◆◆◆◆◆◆  blue   ┐ check
+    11  ○○○○○○  white  │
+    12  ◆◆◆◆◆◆  blue   ┘
+
+    Rows of each thread: red 5, white 3, blue 4.
+    Work from the top down. For each row, knot its thread across all the others.
+    Join the last row to the first. Read the loop in the direction that you wove it.
+
+    """
+  with_key(checked_key, () => {
+    expect run_command("weave key ha") == CommandResult { stdout: chart }
+    expect run_command("weave key '' --rows").stdout == "red red white red red blue\n"
+  })
+}
+
+test "read leaves out the check word, even after the key has been rearranged" with scenarios {
+  lines =
+    checked_key.replace("spare  blue   red ", "Z      blue   red ").lines().map(line => copy line)
+  with_key((lines[..1] + lines[1..].reversed()).join("\n"), () => {
+    expect run_command("read key r w w r b w w b b r w w r w r r w r r b w")
+      == CommandResult { stdout: "HI MA\n" }
+  })
+}
+
+const wrong_check = "the check word is missing, or doesn't match the letters"
+
+test "read refuses a loop whose check word doesn't match" with scenarios {
+  with_key(checked_key, () => {
+    expect run_command("read key w r r b b r w w w b r r") == refusal(1, wrong_check)
+  })
+}
+
+// Backwards, each of these loops is the start and then letters.
+test "the other direction needs a right check word too" with scenarios {
+  with_key("colours a b c d\nchecked\nstart a\nX b\nY c\nZ d\n", () => {
+    expect run_command("read key a b c") == CommandResult { stdout: "X\n" }
+    expect run_command("weave key X --rows") == CommandResult { stdout: "a b c\n" }
+    expect run_command("read key a b c d b")
+      == CommandResult { stdout: "XYZ\n", stderr: warning("XZY") }
+    expect run_command("weave key XYZ --rows").stderr == warning("XZY")
+    expect run_command("read key a c b")
+      == refusal(1, "{wrong_check}; try reading it in the other direction")
+    expect run_command("read key a b b") == refusal(1, wrong_check)
+  })
+}
