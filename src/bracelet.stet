@@ -95,6 +95,7 @@ pub fn read(key: Key, rows: [Colour]) -> Reading {
   start = find_start(key, rows) else fail Misreading.no_start
   proof only_start(key, rows, start)
   message = read_letters(key, rows[start..] + rows[..start]) catch NotALetter { row } {
+    if key.is_checked and reads_up_to_last_word(key, rows) { fail Misreading.wrong_check }
     fail Misreading.not_a_letter((start + row) % rows.size)
   }
 
@@ -138,6 +139,22 @@ fn find_start(key: Key, rows: [Colour]) -> Size? {
   }
 
   none
+}
+
+// Says that some start word is followed by nothing but letters, apart from the loop's last word. A
+// wrong check word can make a second start, so the first one that's found may not be the real one.
+fn reads_up_to_last_word(key: Key, rows: [Colour]) -> Bool {
+  require rows.size >= 2 * key.code.length
+
+  length = key.code.length
+  twice = rows + rows
+  for start in 0..rows.size {
+    if twice[start..start + length] != key.start_word() { continue }
+    words = twice[start + length..start + rows.size - length].chunks(length)
+    if words.all(word => key.letter_words().has(word)) { return true }
+  }
+
+  false
 }
 
 data NotALetter { row: Size }

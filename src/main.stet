@@ -159,7 +159,10 @@ fn warn_of_other_message(chosen: Key, rows: [Colour], message: [Char]) {
 
 fn explain(misreading: Misreading, chosen: Key, rows: [Colour]) -> Text {
   reason = match misreading {
-    :partial_word => "each word has {chosen.code.length} rows, but the loop has {rows.size}"
+    :partial_word => {
+      sizes = "each word has {chosen.code.length} rows, but the loop has {rows.size}"
+      if chosen.is_checked { "{sizes}, counting the check word's" } else { sizes }
+    }
     :no_start => "the start word isn't in this loop"
     :not_a_letter(row) => "the word that begins at row {row + 1} isn't a letter"
     :wrong_check => "the check word is missing, or doesn't match the letters"

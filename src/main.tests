@@ -435,6 +435,26 @@ test "read refuses a loop whose check word doesn't match" with scenarios {
   })
 }
 
+test "whatever stands in the check word's place, the error names it, at any cut" with scenarios {
+  var ending = ""
+  for _ in 0..each(0..=3) { ending.add(each("r", "w", "b")) }
+  rows = "rrwrrbbrw{ending}"
+  with_key(
+    checked_key,
+    () => for at in 0..rows.size {
+      answer = run_command("read key", input: spaced(rows[at..] + rows[..at]))
+      if ending == "bwb" {
+        expect answer == CommandResult { stdout: "HA\n" }
+      } else {
+        expect answer.exit_code == 1 and answer.stdout == ""
+        expect answer.stderr.contains(
+          if rows.size % 3 == 0 { wrong_check } else { "the check word's" }
+        )
+      }
+    },
+  )
+}
+
 // Backwards, each of these loops is the start and then letters.
 test "the other direction needs a right check word too" with scenarios {
   with_key("colours a b c d\nchecked\nstart a\nX b\nY c\nZ d\n", () => {
