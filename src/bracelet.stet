@@ -102,14 +102,22 @@ pub fn read(key: Key, rows: [Colour]) -> Reading {
   Reading { message, start }
 }
 
+// What a loop says, for a caller that needn't know why it was refused.
+pub fn message_of(key: Key, rows: [Colour]) -> List<Char>? {
+  claim every message: List<Char> { (result == message) == carries(key, rows, message) }
+
+  reading = read(key, rows) catch _ { return none }
+  reading.message
+}
+
 // What a loop that says this message says in the other direction, if that's a different one.
 pub fn other_message(key: Key, rows: [Colour], message: [Char]) -> List<Char>? {
   claim every other: List<Char> {
     (result == other) == (carries(key, rows.reversed(), other) and other != message)
   }
 
-  backwards = read(key, rows.reversed()) catch _ { return none }
-  if backwards.message == message { none } else { backwards.message }
+  backwards = try message_of(key, rows.reversed())
+  if backwards == message { none } else { backwards }
 }
 
 // Weaves a message, cuts the loop, writes its colours down and reads them back. This is here for

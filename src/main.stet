@@ -12,6 +12,7 @@ import ./invisible
 import ./key { Key }
 import ./key_file
 import ./palette { Palette }
+import ./repairs { Repair }
 import ./search { Finding }
 
 // Designs comma-free codes over thread colours, and weaves messages into bracelets with them.
@@ -20,6 +21,8 @@ type Command =
   | weave(key: cli.File, message: Words, Weave)  // print a knotting chart for a message
   // read a loop's colours, given here or on standard input
   | read(key: cli.File, colour: List<Text>)
+  // list the ways to make a loop read by changing, taking out or adding one row
+  | repair(key: cli.File, colour: List<Text>)
 
 data Design {
   length: Length,                // the number of rows in each word
@@ -64,6 +67,7 @@ fn run(command: Command) {
     :design(colours, options) => design(colours, options)
     :weave(file, words, options) => weave(load_key(file), words.join(" "), options)
     :read(file, colours) => read(load_key(file), colours)
+    :repair(file, colours) => repair(load_key(file), colours)
   }
 }
 
@@ -137,11 +141,7 @@ fn weave(chosen: Key, text: Str, options: Weave) {
 }
 
 fn read(chosen: Key, colours: List<Text>) {
-  pattern = if colours.is_empty() { read_input() } else { colours.join(" ") }
-  rows = chosen.palette.parse_rows(pattern) catch e {
-    fail Failure { problem: :bad_input, message: "{e}" }
-  }
-
+  rows = load_rows(chosen.palette, colours)
   reading = bracelet.read(chosen, rows) catch misreading {
     fail Failure { problem: :impossible, message: explain(misreading, chosen, rows) }
   }
@@ -150,11 +150,42 @@ fn read(chosen: Key, colours: List<Text>) {
   print("{key.text_of(reading.message)}\n")
 }
 
+fn repair(chosen: Key, colours: List<Text>) {
+  rows = load_rows(chosen.palette, colours)
+  if bracelet.message_of(chosen, rows) is some(message) {
+    warn_of_other_message(chosen, rows, message)
+    print("Nothing to repair: \"{key.text_of(message)}\"\n")
+    return
+  }
+
+  if bracelet.message_of(chosen, rows.reversed()) is some(other) { warn_of(other) }
+  found = repairs.find(chosen, rows)
+  if found.is_empty() {
+    message = "changing, taking out or adding one row can't make this loop read in this direction"
+    fail Failure { problem: :impossible, message }
+  }
+
+  for message, first in found {
+    print("{instruction(first, chosen.palette)}: \"{key.text_of(message)}\"\n")
+  }
+}
+
+fn instruction(advised: Repair, palette: Palette) -> Text {
+  row = advised.row + 1
+  match advised.action {
+    :change(colour) => "Change row {row} to {palette.names[colour]}"
+    :take_out => "Take out row {row}"
+    :add(colour) => "Add {palette.names[colour]} before row {row}"
+  }
+}
+
 // This comes before the output, since a closed pipe would end the program without it.
 fn warn_of_other_message(chosen: Key, rows: [Colour], message: [Char]) {
-  if bracelet.other_message(chosen, rows, message) is some(other) {
-    io.print_error("Read in the other direction, this loop says \"{key.text_of(other)}\".")
-  }
+  if bracelet.other_message(chosen, rows, message) is some(other) { warn_of(other) }
+}
+
+fn warn_of(other: [Char]) {
+  io.print_error("Read in the other direction, this loop says \"{key.text_of(other)}\".")
 }
 
 fn explain(misreading: Misreading, chosen: Key, rows: [Colour]) -> Text {
@@ -170,6 +201,11 @@ fn explain(misreading: Misreading, chosen: Key, rows: [Colour]) -> Text {
 
   _ = bracelet.read(chosen, rows.reversed()) catch _ { return reason }
   "{reason}; try reading it in the other direction"
+}
+
+fn load_rows(palette: Palette, colours: List<Text>) -> List<Colour> {
+  pattern = if colours.is_empty() { read_input() } else { colours.join(" ") }
+  palette.parse_rows(pattern) catch e { fail Failure { problem: :bad_input, message: "{e}" } }
 }
 
 fn read_input() -> Text {

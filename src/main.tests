@@ -468,3 +468,73 @@ test "the other direction needs a right check word too" with scenarios {
     expect run_command("read key a b b") == refusal(1, wrong_check)
   })
 }
+
+test "repair lists the first way to get each message" with scenarios {
+  with_key(checked_key, () => {
+    expect run_command("repair key white red red blue blue red white white white blue red red")
+      == CommandResult { stdout: "Change row 5 to white: \"HI\"\nChange row 8 to blue: \"HA\"\n" }
+
+    input = "r, b, w, r, w, w, r, b, w, w, w, b, b, r, w, w, r, w, r, r, w, r\n"
+    expect run_command("repair key", input: input)
+      == CommandResult { stdout: "Take out row 9: \"HI MA\"\n" }
+
+    write_file("key", checked_key.replace("checked\n", ""))
+    expect run_command("repair key red red white red blue white red white")
+      == CommandResult { stdout: "Add white before row 3: \" I\"\nAdd red before row 4: \"HI\"\n" }
+  })
+}
+
+test "a row that's missing after the last is before row 1, even if there's no other"
+    with scenarios {
+  with_key(checked_key, () => {
+    expect run_command("repair key r r w r r")
+      == CommandResult { stdout: "Add blue before row 1: \"\"\n" }
+    write_file("key", "colours red blue\nstart blue\n")
+    expect run_command("repair key", input: "")
+      == CommandResult { stdout: "Add blue before row 1: \"\"\n" }
+  })
+}
+
+test "repair escapes nothing in a message" with scenarios {
+  letters = "\"\\\u{fe0f}"
+  with_key(key_with(letters), () => {
+    expect run_command("repair key", input: first_three_letters).stdout
+      == "Nothing to repair: \"{letters}\"\n"
+    expect run_command("repair key", input: "red {first_three_letters}").stdout
+      == "Take out row 1: \"{letters}\"\n"
+  })
+}
+
+const no_repair =
+  "changing, taking out or adding one row can't make this loop read in this direction"
+
+test "repair warns of a loop that reads in reverse, whatever else it finds" with scenarios {
+  with_key(checked_key, () => {
+    expect run_command("repair key w r w w r b b w w b r w w r w b r r w r r")
+      == CommandResult { exit_code: 1, stderr: warning("HI MA") + refusal(1, no_repair).stderr }
+    expect run_command("repair key b b b b b b") == refusal(1, no_repair)
+
+    write_file("key", "colours a b c d\nchecked\nstart a\nX b\nY c\nZ d\n")
+    expect run_command("repair key a b") == CommandResult { stdout: "Nothing to repair: \"\"\n" }
+    expect run_command("repair key a b c d b")
+      == CommandResult { stdout: "Nothing to repair: \"XYZ\"\n", stderr: warning("XZY") }
+
+    stdout = """
+      Add b before row 1: "YX"
+      Change row 2 to d: "Z"
+      Take out row 2: ""
+      Add b before row 2: "XY"
+      Change row 3 to d: "Y"
+
+      """
+    expect run_command("repair key a c b") == CommandResult { stdout, stderr: warning("X") }
+  })
+}
+
+test "repair refuses bad input as read does" with scenarios {
+  arguments = each("key r green", "lost r b")
+  with_tool(() => {
+    refused = run_command("repair {arguments}")
+    expect refused.exit_code == 2 and refused == run_command("read {arguments}")
+  })
+}

@@ -15,8 +15,8 @@ pub fn find(key: Key, rows: [Colour]) -> Map<List<Char>, Repair> {
   // A row can be added even to a loop that has none.
   for row in 0..max(rows.size, 1) {
     for action in actions {
-      reading = bracelet.read(key, action.apply(rows, row)) catch _ { continue }
-      if not found.has(reading.message) { found[reading.message] = Repair { row, action } }
+      message = bracelet.message_of(key, action.apply(rows, row)) else continue
+      if not found.has(message) { found[message] = Repair { row, action } }
     }
   }
 

@@ -21,8 +21,7 @@ fn in_words(repair: Repair) -> Text {
 }
 
 fn compare(key: Key, model: PlainKey, rows: [Colour]) {
-  message: List<Char>? = some(bracelet.read(key, rows).message) catch _ { none }
-  expect message == model.read(rows)
+  expect bracelet.message_of(key, rows) == model.read(rows)
   expect find(key, rows).map((said, repair) => (in_words(repair), copy said)) == model.repairs(rows)
 }
 
