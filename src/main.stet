@@ -199,7 +199,10 @@ fn explain(misreading: Misreading, chosen: Key, rows: [Colour]) -> Text {
     :wrong_check => "the check word is missing, or doesn't match the letters"
   }
 
-  _ = bracelet.read(chosen, rows.reversed()) catch _ { return reason }
+  if bracelet.message_of(chosen, rows.reversed()) is none {
+    return "{reason}; try the repair command"
+  }
+
   "{reason}; try reading it in the other direction"
 }
 

@@ -12,6 +12,8 @@ fn refusal(exit_code: u8, message: Str) -> CommandResult {
   CommandResult { exit_code, stderr: "bracelet: {message}\n" }
 }
 
+fn unreadable(reason: Str) -> CommandResult { refusal(1, "{reason}; try the repair command") }
+
 const every_family = "This is the largest possible: it has a word from every family of rotations."
 
 const tiny_key = """
@@ -165,10 +167,10 @@ test "read says why a pattern isn't a bracelet" with scenarios {
   with_tool(() => {
     expect run_command("read key r r r green") == refusal(2, "green isn't one of the key's colours")
     expect run_command("read key r r r b b")
-      == refusal(1, "each word has 4 rows, but the loop has 5")
-    expect run_command("read key", input: "") == refusal(1, "the start word isn't in this loop")
+      == unreadable("each word has 4 rows, but the loop has 5")
+    expect run_command("read key", input: "") == unreadable("the start word isn't in this loop")
     expect run_command("read key b b r r r b b b")
-      == refusal(1, "the word that begins at row 7 isn't a letter")
+      == unreadable("the word that begins at row 7 isn't a letter")
     expect run_command("read key b r b b b r r r") == refusal(
       1,
       "the word that begins at row 2 isn't a letter; try reading it in the other direction",
@@ -431,7 +433,7 @@ const wrong_check = "the check word is missing, or doesn't match the letters"
 
 test "read refuses a loop whose check word doesn't match" with scenarios {
   with_key(checked_key, () => {
-    expect run_command("read key w r r b b r w w w b r r") == refusal(1, wrong_check)
+    expect run_command("read key w r r b b r w w w b r r") == unreadable(wrong_check)
   })
 }
 
@@ -465,7 +467,7 @@ test "the other direction needs a right check word too" with scenarios {
     expect run_command("weave key XYZ --rows").stderr == warning("XZY")
     expect run_command("read key a c b")
       == refusal(1, "{wrong_check}; try reading it in the other direction")
-    expect run_command("read key a b b") == refusal(1, wrong_check)
+    expect run_command("read key a b b") == unreadable(wrong_check)
   })
 }
 
