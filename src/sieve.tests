@@ -1,0 +1,19 @@
+import ./bracelet
+import ./edits { all_edits }
+import ./samples { checked_key, small_key }
+
+// One that let more through would still give the right repairs, but slowly.
+test "just the edits that make a bracelet get through" (picks: List<u8>, slip: u8, at: u16) {
+  key = each(small_key(), checked_key())
+  message = picks.first_items(8).map(pick => key.letters[Int(pick) % key.letters.size]) + ['A']
+  woven = bracelet.weave(key, message)
+  actions = all_edits(3)
+  rows = actions[Int(slip) % actions.size].apply(woven, Int(at) % woven.size)
+  filter = Sieve.new(key, rows)
+  for row in 0..rows.size {
+    for action in actions {
+      reads = bracelet.message_of(key, action.apply(rows, row)) is not none
+      expect filter.lets_through(action, row) == reads
+    }
+  }
+}
