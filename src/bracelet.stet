@@ -183,6 +183,16 @@ fn read_letters(key: Key, rows: [Colour]) -> List<Char> {
     message.push(key.letters[index])
   }
 
+  prove every other: List<Char> {
+    if spells(key, rows, other) { other == message }
+  } by {
+    prove other.size == message.size
+    prove every i in 0..other.size { other[i] == message[i] } by {
+      prove stands_for(key, nth_word(key, rows, i + 1), other[i])
+      prove stands_for(key, nth_word(key, rows, i + 1), message[i])
+    }
+  }
+
   // If the start is the only word, it's refused here, since it's never a check word.
   if key.is_checked and rows[rows.size - length..] != key.check_word(key.total_of(message)) {
     fail Misreading.wrong_check

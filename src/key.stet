@@ -18,6 +18,15 @@ pub type Key {
   claim @letters.size < @code.words.size
   claim are_letters(@letters)
   claim every word in @code.words { uses_only(word, @palette.names.size) }
+  claim if @is_checked {
+    @code.words.size > 1 and @numbered == @code.words[1..].sorted()
+  }
+  claim every word in @numbered { @code.words.has(word) and word != @code.words[0] }
+  claim every index, letter in @letters {
+    if @is_checked {
+      @numbers.get(letter) is some(number) and @numbered.get(number - 1) == @code.words[index + 1]
+    }
+  }
 
 pub spec fn are_letters(letters: [Char]) -> Bool {
   (every letter in letters { unicode.is_printable(letter) }) and every i in 0..letters.size {
@@ -79,10 +88,22 @@ pub fn Key.new(
   numbered = code.words[1..].sorted()
   var numbers = Map<Char, Size>()
   for index, letter in letters {
-    numbers[letter] = numbered.partition_point(word => word < code.words[index + 1]) + 1
+    invariant every at, done in letters[..index] {
+      numbers.get(done) is some(number) and numbered.get(number - 1) == code.words[at + 1]
+    }
+
+    prove code.words[1..][index] == code.words[index + 1]
+    numbers[letter] = position_of(code.words[index + 1], numbered) + 1
   }
 
   Key { palette, code, letters, is_checked, numbered, numbers }
+}
+
+fn position_of(word: Word, sorted: [Word]) -> Size {
+  proved require sorted.is_sorted() and sorted.has(word)
+  claim result < sorted.size and sorted[result] == word
+
+  sorted.partition_point(other => other < word)
 }
 
 fn check_letters(letters: [Char]) {

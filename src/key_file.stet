@@ -115,12 +115,16 @@ pub fn parse(text: Str) -> Key {
     invariant every entry in entries { uses_only(entry.word, palette.names.size) }
     invariant every key: Key {
       if is_written(key, text) {
-        entries.size == max(index - 2, 0) and are_entries(key, entries)
+        entries.size == max(index - lines_above(key), 0)
+          and are_entries(key, entries)
+          and is_checked == (key.is_checked and index > 1)
       }
     }
 
     prove every key: Key {
-      if is_written(key, text) and index >= 2 { is_entry(key, lines[index], index - 2) }
+      if is_written(key, text) and index >= lines_above(key) {
+        is_entry(key, lines[index], index - lines_above(key))
+      }
     }
 
     if says_checked(lines[index]) {
@@ -166,7 +170,7 @@ fn parse_heading(line: Str, line_number: Int) -> Palette {
   Palette.new(names) catch e { fail bad_line(line_number, "{e}") }
 }
 
-fn says_checked(line: Str) -> Bool { line.trim() == "checked" }
+fn says_checked(line: Str) -> Bool { line.words().list() is ["checked"] }
 
 fn parse_entry(palette: Palette, line: Str, line_number: Int) -> Entry {
   claim if succeeds { uses_only(result.word, palette.names.size) }
@@ -202,7 +206,9 @@ fn parse_meaning(field: Str) -> Meaning? {
 fn key_of(take palette: Palette, take entries: List<Entry>, is_checked: Bool) -> Key {
   proved require every entry in entries { uses_only(entry.word, palette.names.size) }
   claim every key: Key {
-    if key.palette.names == (old palette).names and are_all_entries(key, old entries) {
+    if key.palette.names == (old palette).names
+        and are_all_entries(key, old entries)
+        and key.is_checked == is_checked {
       succeeds and is_same(result, key)
     }
   }

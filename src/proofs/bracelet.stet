@@ -9,18 +9,18 @@ spec fn nth_word(key: Key, rows: [Colour], n: Int) -> [Colour] {
 
 // Each word of a bracelet is in the code, and only the first is the start word.
 proof fn is_codeword(key: Key, rows: [Colour], message: [Char], n: Int) {
-  require spells(key, rows, message), 0 <= n <= message.size
+  require spells(key, rows, message), 0 <= n <= message.size + key.check_count()
   claim (n + 1) * key.code.length <= rows.size
   claim key.code.words.has(nth_word(key, rows, n))
   claim n == 0 or nth_word(key, rows, n) != key.code.words[0]
 
-  if n > 0 {
+  if 0 < n <= message.size {
     prove stands_for(key, nth_word(key, rows, n), message[n - 1])
   }
 }
 
 proof fn is_letter(key: Key, rows: [Colour], n: Int) {
-  require 1 <= n < rows.size / key.code.length
+  require 1 <= n < rows.size / key.code.length - key.check_count()
   claim every message: List<Char> {
     if spells(key, rows, message) { key.letter_words().has(nth_word(key, rows, n)) }
   } by {
@@ -35,7 +35,7 @@ proof fn one_start(key: Key, rows: [Colour], message: [Char], at: Int) {
 
   length = key.code.length
   (n, offset) = (at / length, at % length)
-  next = if n == message.size { 0 } else { n + 1 }
+  next = if n == message.size + key.check_count() { 0 } else { n + 1 }
   is_codeword(key, rows, message, n)
   is_codeword(key, rows, message, next)
   (first, second) = (nth_word(key, rows, n), nth_word(key, rows, next))

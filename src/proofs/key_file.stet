@@ -54,16 +54,23 @@ spec fn fits(key: Key, widths: Widths, count: Int) -> Bool {
     }
 }
 
-// Says that the text has the key's heading, an empty line, and then its first words.
+// The number of lines above the first word's.
+spec fn lines_above(key: Key) -> Int {
+  if key.is_checked { 3 } else { 2 }
+}
+
+// Says that the text has the key's heading, "checked" if it is, an empty line, and then its first
+// words.
 spec fn is_written_up_to(key: Key, text: [u8], count: Int) -> Bool {
   lines = text.line_list()
   count >= 0
-    and lines.size == count + 2
+    and lines.size == count + lines_above(key)
     and text.starts_with("colours")
     and text[text.size - 1] == '\n'
     and is_heading(key, lines[0])
-    and lines[1].size == 0
-    and every word in 0..count { is_entry(key, lines[word + 2], word) }
+    and (not key.is_checked or lines[1] == "checked")
+    and lines[lines_above(key) - 1].size == 0
+    and every word in 0..count { is_entry(key, lines[word + lines_above(key)], word) }
 }
 
 spec fn is_written(key: Key, text: [u8]) -> Bool {
@@ -76,16 +83,28 @@ proof fn still_starts_visibly(line: [u8], more: [u8]) {
 }
 
 proof fn heading_is_written(key: Key, text: [u8]) {
-  require text == "colours ".bytes + key.palette.names.join(" ") + "\n\n"
+  require text
+    == "colours ".bytes
+      + key.palette.names.join(" ")
+      + if key.is_checked { "\nchecked\n\n" } else { "\n\n" }
   claim is_written_up_to(key, text, 0)
 
   heading = "colours".bytes + " " + key.palette.names.join(" ")
   joined_fields(key.palette.names)
   first_field("colours", key.palette.names.join(" "))
+  still_starts_visibly("colours ", key.palette.names.join(" "))
+  prove is_heading(key, heading)
   add_line([], heading)
-  add_line(heading + "\n", [])
-  prove text == heading + "\n" + [] + "\n"
-  prove text.line_list() == [heading, []]
+  if key.is_checked {
+    add_line(heading + "\n", "checked")
+    add_line(heading + "\n" + "checked" + "\n", [])
+    prove text == heading + "\n" + "checked" + "\n" + [] + "\n"
+    prove text.line_list() == [heading, "checked".bytes, []]
+  } else {
+    add_line(heading + "\n", [])
+    prove text == heading + "\n" + [] + "\n"
+    prove text.line_list() == [heading, []]
+  }
 }
 
 proof fn add_colour(key: Key, line: [u8], word: Int, row: Int, spaces: Int) {
