@@ -3,7 +3,7 @@
 import ./code { Colour }
 import ./key { Key }
 
-part proofs/bracelet
+part proofs/bracelet, proofs/check_words
 
 pub data UnknownLetter { letter: Char }
 

@@ -22,6 +22,9 @@ pub type Key {
     @code.words.size > 1 and @numbered == @code.words[1..].sorted()
   }
   claim every word in @numbered { @code.words.has(word) and word != @code.words[0] }
+  claim every i in 0..@numbered.size {
+    every j in 0..i { @numbered[i] != @numbered[j] }
+  }
   claim every index, letter in @letters {
     if @is_checked {
       @numbers.get(letter) is some(number) and @numbered.get(number - 1) == @code.words[index + 1]

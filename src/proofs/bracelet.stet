@@ -33,6 +33,17 @@ proof fn one_start(key: Key, rows: [Colour], message: [Char], at: Int) {
   require spells(key, rows, message), 0 < at < rows.size
   claim not starts_at(key, rows, at)
 
+  words_are_aligned(key, rows, message, at)
+  if at % key.code.length == 0 {
+    is_codeword(key, rows, message, at / key.code.length)
+    prove cut(rows, at)[..key.code.length] == nth_word(key, rows, at / key.code.length)
+  }
+}
+
+proof fn words_are_aligned(key: Key, rows: [Colour], message: [Char], at: Int) {
+  require spells(key, rows, message), 0 <= at < rows.size
+  claim key.code.words.has(cut(rows, at)[..key.code.length]) == (at % key.code.length == 0)
+
   length = key.code.length
   (n, offset) = (at / length, at % length)
   next = if n == message.size + key.check_count() { 0 } else { n + 1 }
@@ -45,7 +56,7 @@ proof fn one_start(key: Key, rows: [Colour], message: [Char], at: Int) {
     prove code.is_clear_at(key.code.words, offset)
 
     // This is the step that needs the code to be comma-free.
-    prove not code.straddles(key.code.words[0], first, second, offset)
+    prove every word in key.code.words { not code.straddles(word, first, second, offset) }
   }
 }
 
