@@ -11,7 +11,30 @@ pub table Edit.growth(self) -> Int {
   :add(_)    => 1
 }
 
+pub spec fn Edit.can_be_at(self, row: Int, size: Int) -> Bool {
+  0 <= row <= size and (row < size or self is :add(_))
+}
+
+pub spec fn Edit.uses_only(self, colours: Int) -> Bool {
+  match self {
+    :change(colour) | :add(colour) => colour < colours
+    :take_out => true
+  }
+}
+
+pub spec fn Edit.applied(self, rows: [Colour], row: Int) -> [Colour] {
+  if not @can_be_at(row, rows.size) { return rows }
+  match self {
+    :change(colour) => rows[..row] + [colour] + rows[row + 1..]
+    :take_out => rows[..row] + rows[row + 1..]
+    :add(colour) => rows[..row] + [colour] + rows[row..]
+  }
+}
+
 pub fn Edit.apply(self, rows: [Colour], row: Size) -> List<Colour> {
+  proved require @can_be_at(row, rows.size)
+  claim result == @applied(rows, row)
+
   match self {
     :change(colour) => rows[..row] + [colour] + rows[row + 1..]
     :take_out => rows[..row] + rows[row + 1..]
@@ -21,9 +44,17 @@ pub fn Edit.apply(self, rows: [Colour], row: Size) -> List<Colour> {
 
 // They're in the order that repairs are listed in.
 pub fn all_edits(colours: Size) -> List<Edit> {
-  var edits = List<Edit>()
-  for colour in 0..colours { edits.push(:change(colour)) }
-  edits.push(:take_out)
-  for colour in 0..colours { edits.push(:add(colour)) }
-  edits
+  claim every action: Edit { result.has(action) == action.uses_only(colours) }
+
+  changes = List.filled_by(colours, colour => Edit.change(colour))
+  additions = List.filled_by(colours, colour => Edit.add(colour))
+  prove every colour in 0..colours {
+    changes[colour] == :change(colour) and changes.has(:change(colour))
+  }
+
+  prove every colour in 0..colours {
+    additions[colour] == :add(colour) and additions.has(:add(colour))
+  }
+
+  changes + [Edit.take_out] + additions
 }

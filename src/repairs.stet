@@ -1,14 +1,33 @@
 // Finds the ways to make a bracelet from a loop by editing one row.
-import ./bracelet
+import ./bracelet { carries }
 import ./code { Colour }
 import ./edits { Edit, all_edits }
 import ./key { Key }
 import ./sieve { Sieve }
 
+part proofs/repairs
+
 pub data Repair { row: Size, action: Edit }
+
+// Says that this edit makes the bracelet of this message. No row is added after the last.
+pub spec fn is_repair(key: Key, rows: [Colour], action: Edit, row: Int, message: [Char]) -> Bool {
+  action.can_be_at(row, rows.size)
+    and (row < rows.size or row == 0)
+    and action.uses_only(key.palette.names.size)
+    and carries(key, action.applied(rows, row), message)
+}
 
 // The first repair that gives each message, in order of row and then of edit.
 pub fn find(key: Key, rows: [Colour]) -> Map<List<Char>, Repair> {
+  claim every message, repair in result { is_repair(key, rows, repair.action, repair.row, message) }
+  claim every message: List<Char> {
+    every action: Edit {
+      every row: Int {
+        if is_repair(key, rows, action, row, message) { result.has(message) }
+      }
+    }
+  }
+
   actions = all_edits(key.palette.names.size)
     .filter(action => is_whole_words(key, rows.size + action.growth()))
   filter = Sieve.new(key, rows)
@@ -16,7 +35,19 @@ pub fn find(key: Key, rows: [Colour]) -> Map<List<Char>, Repair> {
 
   // A row can be added even to a loop that has none.
   for row in 0..max(rows.size, 1) {
-    for action in actions {
+    invariant are_repairs(key, rows, found)
+    invariant every done in 0..row {
+      every action in actions { covers(key, rows, found, action, done) }
+    }
+
+    for at, action in actions {
+      invariant are_repairs(key, rows, found)
+      invariant every done in 0..row {
+        every other in actions { covers(key, rows, found, other, done) }
+      }
+
+      invariant every done in actions[..at] { covers(key, rows, found, done, row) }
+
       if not filter.lets_through(action, row) { continue }
       message = bracelet.message_of(key, action.apply(rows, row)) else continue
       if not found.has(message) { found[message] = Repair { row, action } }

@@ -1,9 +1,12 @@
 // Rules out edits that can't make a bracelet, without reading the whole loop for each. An edit
 // touches just one word, so all the others have to be right already, and they're looked up only
 // once.
+import ./bracelet { carries, cut, is_check_of, rows_between, spells, stands_for, sum_of }
 import ./code { Colour, Word }
 import ./edits { Edit }
 import ./key { Key }
+
+part proofs/sieve
 
 // As many letters' words as lie end to end before some row. It has the row where they begin, and
 // the sum of their numbers.
@@ -18,8 +21,13 @@ pub type Sieve {
   // One ends before each row of the ring, and one after its last.
   runs: List<Run>,
 }
+  claim @ring == @rows + @rows + @rows and looks_up_letters(@key, @letters)
+  claim @runs.size == @ring.size + 1
+  claim every end in 0..@runs.size { is_run(@key, @letters, @ring, @runs, end) }
 
 pub fn Sieve.new(key: Key, rows: [Colour]) -> Sieve {
+  claim identical(result.key, key) and result.rows == rows
+
   var letters = Map<Word, Char>()
   for index, word in key.letter_words() { letters[word] = key.letters[index] }
   ring = rows + rows + rows
@@ -28,9 +36,14 @@ pub fn Sieve.new(key: Key, rows: [Colour]) -> Sieve {
 }
 
 fn find_runs(key: Key, letters: Map<Word, Char>, ring: [Colour]) -> List<Run> {
+  claim result.size == ring.size + 1
+  claim every end in 0..result.size { is_run(key, letters, ring, result, end) }
+
   length = key.code.length
   var runs = List<Run>()
   for end in 0..ring.size + 1 {
+    invariant runs.size == end and every done in 0..end { is_run(key, letters, ring, runs, done) }
+
     if end >= length and letters.get(ring[end - length..end]) is some(letter) {
       before = runs[end - length]
       runs.push(Run { from: before.from, total: before.total + key.number_of(letter) })
@@ -44,10 +57,26 @@ fn find_runs(key: Key, letters: Map<Word, Char>, ring: [Colour]) -> List<Run> {
 
 // Returns false if this edit can't make a bracelet.
 pub fn Sieve.lets_through(self, action: Edit, row: Size) -> Bool {
-  require row <= @rows.size, @rows.size + action.growth() >= @key.code.length
+  require @rows.size + action.growth() >= @key.code.length
+  proved require action.can_be_at(row, @rows.size)
+  claim every message: List<Char> {
+    if carries(@key, action.applied(@rows, row), message) { result }
+  } by {
+    prove every start in 0..@rows.size + action.growth() {
+      if spells(@key, cut(action.applied(@rows, row), start), message) { result }
+    } by {
+      edit_mends(self, action, row, start, message)
+    }
+  }
 
   // The row may be anywhere in its word.
   for offset in 0..@key.code.length {
+    invariant every message: List<Char> {
+      every depth in 0..@rows.size + 1 {
+        if @mends_at(action, row, depth, message) { depth % @key.code.length >= offset }
+      }
+    }
+
     from = @rows.size + row - offset
     to = from + @key.code.length - action.growth()
     if @fits(action.apply(@ring[from..to], offset), from, to) { return true }
@@ -58,6 +87,17 @@ pub fn Sieve.lets_through(self, action: Edit, row: Size) -> Bool {
 
 // Says whether the loop would be a bracelet with this word in place of these rows of the ring.
 fn Sieve.fits(self, word: [Colour], from: Size, to: Size) -> Bool {
+  claim every message: List<Char> {
+    every start: Int {
+      if @mends(word, from, to, start, message) { result }
+    }
+  } by {
+    n = (from - start) / @key.code.length
+    mended_word(self, word, from, to, start, message, n)
+    if n >= 1 { before_mend(self, word, from, to, start, message, n) }
+    if n <= message.size { after_mend(self, word, from, to, start, message, n) }
+  }
+
   if word == @key.start_word() { return @is_ending(to, from + @rows.size, 0) }
 
   before = @runs[from]
@@ -72,6 +112,10 @@ fn Sieve.fits(self, word: [Colour], from: Size, to: Size) -> Bool {
 
 // Says whether these rows of the ring finish a bracelet whose letters so far have this total.
 fn Sieve.is_ending(self, from: Size, end: Size, total: Int) -> Bool {
+  claim every message: List<Char> {
+    if @ends(from, end, total, message) { result }
+  }
+
   letters_end = if @key.is_checked { end - @key.code.length } else { end }
   if letters_end < from or @runs[letters_end].from != @runs[from].from { return false }
   rest = @runs[letters_end].total - @runs[from].total

@@ -82,3 +82,35 @@ proof fn only_start(key: Key, rows: [Colour], found: Int) {
     }
   }
 }
+
+// How far it is from one row to another, going forwards round a loop.
+pub spec fn rows_between(from: Int, to: Int, size: Int) -> Int {
+  if from <= to { to - from } else { to - from + size }
+}
+
+pub proof fn another_cut_carries(key: Key, rows: [Colour], message: [Char], at: Int) {
+  require carries(key, rows, message), 0 <= at < rows.size
+  claim carries(key, cut(rows, at), message)
+
+  prove every start in 0..rows.size {
+    if spells(key, cut(rows, start), message) { carries(key, cut(rows, at), message) }
+  } by {
+    cut_twice(rows, start, rows_between(start, at, rows.size))
+    any_cut_carries(key, cut(rows, start), message, rows_between(start, at, rows.size))
+  }
+}
+
+pub proof fn has_only_key_colours(key: Key, rows: [Colour], message: [Char]) {
+  require carries(key, rows, message)
+  claim code.uses_only(rows, key.palette.names.size)
+
+  prove every start in 0..rows.size {
+    every row in 0..rows.size {
+      if spells(key, cut(rows, start), message) { rows[row] < key.palette.names.size }
+    }
+  } by {
+    at = rows_between(start, row, rows.size)
+    is_codeword(key, cut(rows, start), message, at / key.code.length)
+    prove rows[row] == nth_word(key, cut(rows, start), at / key.code.length)[at % key.code.length]
+  }
+}

@@ -38,11 +38,6 @@ pub spec fn differ_only_at<T: Exact>(a: [T], b: [T], at: Int) -> Bool {
     and every i in 0..a.size { identical(a[i], b[i]) == (i != at) }
 }
 
-// How far it is from one row to another, going forwards round a loop.
-spec fn rows_between(from: Int, to: Int, size: Int) -> Int {
-  if from <= to { to - from } else { to - from + size }
-}
-
 // If the start stays where it is, then either one letter changes or the check word does.
 proof fn same_start(
   key: Key,
