@@ -48,13 +48,5 @@ pub fn all_edits(colours: Size) -> List<Edit> {
 
   changes = List.filled_by(colours, colour => Edit.change(colour))
   additions = List.filled_by(colours, colour => Edit.add(colour))
-  prove every colour in 0..colours {
-    changes[colour] == :change(colour) and changes.has(:change(colour))
-  }
-
-  prove every colour in 0..colours {
-    additions[colour] == :add(colour) and additions.has(:add(colour))
-  }
-
   changes + [Edit.take_out] + additions
 }

@@ -91,11 +91,6 @@ pub fn Key.new(
   numbered = code.words[1..].sorted()
   var numbers = Map<Char, Size>()
   for index, letter in letters {
-    invariant every at, done in letters[..index] {
-      numbers.get(done) is some(number) and numbered.get(number - 1) == code.words[at + 1]
-    }
-
-    prove code.words[1..][index] == code.words[index + 1]
     numbers[letter] = position_of(code.words[index + 1], numbered) + 1
   }
 

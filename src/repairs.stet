@@ -35,13 +35,11 @@ pub fn find(key: Key, rows: [Colour]) -> Map<List<Char>, Repair> {
 
   // A row can be added even to a loop that has none.
   for row in 0..max(rows.size, 1) {
-    invariant are_repairs(key, rows, found)
     invariant every done in 0..row {
       every action in actions { covers(key, rows, found, action, done) }
     }
 
     for at, action in actions {
-      invariant are_repairs(key, rows, found)
       invariant every done in 0..row {
         every other in actions { covers(key, rows, found, other, done) }
       }

@@ -34,10 +34,7 @@ proof fn one_start(key: Key, rows: [Colour], message: [Char], at: Int) {
   claim not starts_at(key, rows, at)
 
   words_are_aligned(key, rows, message, at)
-  if at % key.code.length == 0 {
-    is_codeword(key, rows, message, at / key.code.length)
-    prove cut(rows, at)[..key.code.length] == nth_word(key, rows, at / key.code.length)
-  }
+  if at % key.code.length == 0 { is_codeword(key, rows, message, at / key.code.length) }
 }
 
 proof fn words_are_aligned(key: Key, rows: [Colour], message: [Char], at: Int) {
@@ -50,11 +47,11 @@ proof fn words_are_aligned(key: Key, rows: [Colour], message: [Char], at: Int) {
   is_codeword(key, rows, message, n)
   is_codeword(key, rows, message, next)
   (first, second) = (nth_word(key, rows, n), nth_word(key, rows, next))
+
+  // The rows from here lie within two neighbouring words, even at the loop's join.
   prove cut(rows, at)[..length] == (first + second)[offset..offset + length]
 
   if offset > 0 {
-    prove code.is_clear_at(key.code.words, offset)
-
     // This is the step that needs the code to be comma-free.
     prove every word in key.code.words { not code.straddles(word, first, second, offset) }
   }
@@ -95,7 +92,6 @@ pub proof fn another_cut_carries(key: Key, rows: [Colour], message: [Char], at: 
   prove every start in 0..rows.size {
     if spells(key, cut(rows, start), message) { carries(key, cut(rows, at), message) }
   } by {
-    cut_twice(rows, start, rows_between(start, at, rows.size))
     any_cut_carries(key, cut(rows, start), message, rows_between(start, at, rows.size))
   }
 }
@@ -111,6 +107,5 @@ pub proof fn has_only_key_colours(key: Key, rows: [Colour], message: [Char]) {
   } by {
     at = rows_between(start, row, rows.size)
     is_codeword(key, cut(rows, start), message, at / key.code.length)
-    prove rows[row] == nth_word(key, cut(rows, start), at / key.code.length)[at % key.code.length]
   }
 }

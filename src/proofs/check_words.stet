@@ -56,18 +56,12 @@ proof fn same_start(
     prove nth_word(key, rows, word)[row % key.code.length]
       != nth_word(key, wrong, word)[row % key.code.length]
     prove every i in 0..message.size { (message[i] == other[i]) == (i + 1 != word) } by {
-      prove stands_for(key, nth_word(key, rows, i + 1), message[i])
-      prove stands_for(key, nth_word(key, wrong, i + 1), other[i])
       if i + 1 != word {
         prove nth_word(key, rows, i + 1) == nth_word(key, wrong, i + 1)
       }
     }
 
-    if 1 <= word <= message.size {
-      one_letter(key, message, other, word - 1)
-    } else {
-      prove message == other
-    }
+    if 1 <= word <= message.size { one_letter(key, message, other, word - 1) }
   }
 }
 
@@ -79,10 +73,7 @@ proof fn one_letter(key: Key, message: [Char], other: [Char], at: Int) {
     != key.numbered[sum_of(key, other) % key.numbered.size]
 
   (first, second) = (key.number_of(message[at]), key.number_of(other[at]))
-  prove message == message[..at] + [message[at]] + message[at + 1..]
-  prove other == message[..at] + [other[at]] + message[at + 1..]
   prove sum_of(key, message) - first == sum_of(key, other) - second
-  prove first != second and 1 <= first <= key.numbered.size and 1 <= second <= key.numbered.size
   remainders_differ(sum_of(key, message), sum_of(key, other), key.numbered.size)
 }
 
@@ -112,20 +103,16 @@ proof fn moved_start(
   if spells(key, turned, other) {
     prove other.size == message.size
     if row >= length {
-      cut_twice(wrong, start, rows.size - start)
       one_start(key, turned, other, rows.size - start)
-      prove wrong[..length] == rows[..length]
     } else if message.size == 0 {
-      prove turned == turned[..length] + turned[length..]
       prove turned == rows
-      prove rows == rows[..row] + [rows[row]] + rows[row + 1..]
       prove wrong == rows[..row] + [wrong[row]] + rows[row + 1..]
+
+      // Moving the cut keeps the sum of the colours, but a wrong row doesn't.
       prove turned.sum() == wrong.sum()
       prove wrong.sum() != rows.sum()
     } else if start % length == 0 {
-      prove length <= start <= rows.size - length
       one_start(key, rows, message, start)
-      prove cut(rows, start)[..length] == turned[..length]
     } else {
       across = length + start % length
       at = rows_between(start, across, rows.size)
@@ -133,7 +120,6 @@ proof fn moved_start(
       cut_twice(wrong, start, at)
       words_are_aligned(key, turned, other, at)
       words_are_aligned(key, rows, message, across)
-      prove cut(rows, across)[..length] == cut(wrong, across)[..length]
     }
   }
 }
@@ -150,11 +136,8 @@ pub proof fn rearranging_keeps_bracelets(key: Key, edited: Key, rows: [Colour], 
   require spells(key, rows, message)
   claim spells(edited, rows, message)
 
-  prove edited.code.length == key.code.length
-
   if key.is_checked {
     permutation_transitive(edited.numbered, edited.code.words[1..], key.code.words[1..])
-    permutation_transitive(edited.numbered, key.code.words[1..], key.numbered)
     numbered_in_order(key)
     numbered_in_order(edited)
     permutation_sorted(edited.numbered, key.numbered, (a, b) => a < b)

@@ -96,7 +96,6 @@ proof fn heading_is_written(key: Key, text: [u8]) {
   prove is_heading(key, heading)
   add_line([], heading)
   if key.is_checked {
-    add_line(heading + "\n", "checked")
     add_line(heading + "\n" + "checked" + "\n", [])
     prove text == heading + "\n" + "checked" + "\n" + [] + "\n"
     prove text.line_list() == [heading, "checked".bytes, []]

@@ -1,10 +1,6 @@
 // Why a bracelet with one slip is always repaired: each slip is undone by an edit that's tried.
 part of repairs
 
-spec fn are_repairs(key: Key, rows: [Colour], found: Map<List<Char>, Repair>) -> Bool {
-  every message, repair in found { is_repair(key, rows, repair.action, repair.row, message) }
-}
-
 // Says that if this edit gives a message, then that has been found.
 spec fn covers(
   key: Key,
@@ -33,14 +29,8 @@ pub proof fn slip_is_repaired(
 
   bracelet.has_only_key_colours(key, rows, message)
   match slip {
-    :change(_) => {
-      prove Edit.change(rows[row]).applied(typed, row) == rows
-      prove is_repair(key, typed, :change(rows[row]), row, message)
-    }
-    :add(_) => {
-      prove Edit.take_out.applied(typed, row) == rows
-      prove is_repair(key, typed, :take_out, row, message)
-    }
+    :change(_) => { prove Edit.change(rows[row]).applied(typed, row) == rows }
+    :add(_) => { prove Edit.take_out.applied(typed, row) == rows }
     :take_out => if row < typed.size {
       prove Edit.add(rows[row]).applied(typed, row) == rows
       prove is_repair(key, typed, :add(rows[row]), row, message)

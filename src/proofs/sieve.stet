@@ -54,10 +54,7 @@ proof fn letters_run(
   length = sieve.key.code.length
   if first < last {
     letters_run(sieve, woven, message, first, last - 1, from, to - length)
-    prove sieve.ring[to - length..to] == woven[last * length..(last + 1) * length]
     prove stands_for(sieve.key, sieve.ring[to - length..to], message[last - 1])
-    prove sieve.letters.get(sieve.ring[to - length..to]) == message[last - 1]
-    prove is_run(sieve.key, sieve.letters, sieve.ring, sieve.runs, to)
   }
 }
 
@@ -80,8 +77,6 @@ proof fn before_mend(
 
   length = sieve.key.code.length
   woven = sieve.ring[start..from] + word + sieve.ring[to..start + sieve.rows.size]
-  prove sieve.ring[start..start + length] == woven[..length]
-  prove is_run(sieve.key, sieve.letters, sieve.ring, sieve.runs, start + length)
   letters_run(sieve, woven, message, 0, n - 1, start + length, from)
 }
 
@@ -103,14 +98,7 @@ proof fn after_mend(
   end = start + sieve.rows.size
   letters_end = if sieve.key.is_checked { end - length } else { end }
   woven = sieve.ring[start..from] + word + sieve.ring[to..end]
-  prove letters_end - to == (message.size - n) * length
-  prove sieve.ring[to..end] == woven[(n + 1) * length..]
   letters_run(sieve, woven, message, n, message.size, to, letters_end)
-  prove sum_of(sieve.key, message)
-    == sum_of(sieve.key, message[..n]) + sum_of(sieve.key, message[n..])
-  if sieve.key.is_checked {
-    prove sieve.ring[letters_end..end] == woven[woven.size - length..]
-  }
 }
 
 // Says that these rows of the ring have the rest of a message's total, and then any check word.
@@ -144,10 +132,6 @@ proof fn mended_word(
     to == start + sieve.rows.size and is_check_of(sieve.key, word, message)
   }
 
-  length = sieve.key.code.length
-  woven = sieve.ring[start..from] + word + sieve.ring[to..start + sieve.rows.size]
-  prove from == start + n * length and n <= message.size + sieve.key.check_count()
-  prove word == woven[n * length..(n + 1) * length]
   if 1 <= n <= message.size { prove stands_for(sieve.key, word, message[n - 1]) }
 }
 
@@ -180,10 +164,7 @@ proof fn edit_mends(sieve: Sieve, action: Edit, row: Int, start: Int, message: [
   offset = depth % length
   from = size + row - offset
   to = from + length - action.growth()
-  prove depth / length < message.size + 1 + sieve.key.check_count()
-  prove depth - offset + length <= size + action.growth()
   edit_within(action, sieve.ring, first, from, to, first + size, offset)
-  prove sieve.mends_at(action, row, depth, message)
 }
 
 proof fn edit_then_cut(action: Edit, rows: [Colour], row: Int, start: Int, depth: Int) {
@@ -192,9 +173,7 @@ proof fn edit_then_cut(action: Edit, rows: [Colour], row: Int, start: Int, depth
   claim cut(action.applied(rows, row), start) == action.applied(
     (rows + rows + rows)[rows.size + row - depth..2 * rows.size + row - depth],
     depth,
-  ) by {
-    cases action
-  }
+  )
 }
 
 proof fn edit_within(
