@@ -170,7 +170,10 @@ fn parse_heading(line: Str, line_number: Int) -> Palette {
   Palette.new(names) catch e { fail bad_line(line_number, "{e}") }
 }
 
-fn says_checked(line: Str) -> Bool { line.words().list() is ["checked"] }
+// A key may have a million lines, so most are only read as far as their first field.
+fn says_checked(line: Str) -> Bool {
+  line.words().first() == "checked" and line.words().count() == 1
+}
 
 fn parse_entry(palette: Palette, line: Str, line_number: Int) -> Entry {
   claim if succeeds { uses_only(result.word, palette.names.size) }
