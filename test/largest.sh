@@ -19,6 +19,13 @@ round_trip() {
 }
 
 round_trip red white blue gold -n 11
+round_trip red white blue gold -n 11 --checked
+
+# That bracelet, with a row knotted twice.
+sed 500000p rows | quietly repair key > got
+printf '"%s"\n' "$message" > wanted
+sed -n 's/^Take out row [0-9]*: //p' got | grep -qxFf wanted
+
 round_trip red white -n 22 --budget 400000
 round_trip $(seq -f 'c%g' 2048) -n 2 --budget 4000000
 
