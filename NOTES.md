@@ -1,7 +1,7 @@
 # Notes
 
 ## Open questions
-- A loop with no check word should be refused. But if its last letter happens to be the check word of the letters before it, then it's exactly the bracelet of that shorter message. Rule 2 wins, and it reads as that message. Is that acceptable? Only a different kind of check word could avoid it.
+- `read` should turn round any loop that only reads in reverse. But with a checked key, a few of those are also a bracelet with one wrong row, as typed. With the key from `design red white blue -n 3 --checked --letters "HI MA"`, "H HH" with row 7 in blue is exactly HHHH backwards. Rule 11 wins, so just those loops are still refused, and the error says to try the other direction. Is that acceptable? Turning them round would let one wrong row give another message.
 
 ## Rules that must always hold
 1. No word of a code that I'm offered appears across two of its words laid end to end.
@@ -9,7 +9,7 @@
 3. The start word never stands for a letter, and a bracelet has it exactly once.
 4. A code is called the largest possible only if there's no larger one.
 5. The search stays within its budget, and gives me the best code that it found.
-6. A pattern that isn't a bracelet of my key is refused, and never read as a guess.
+6. A pattern that isn't a bracelet of my key in either direction is refused, and never read as a guess.
 7. A key that's printed loads as the same key.
 8. Every key that I've already given away still loads, and weaves and reads all that it did, with the same rows and messages.
 9. A key from `--letters TEXT` always weaves that TEXT.
@@ -17,6 +17,8 @@
 11. With a checked key, my bracelet is always refused if one row has the wrong colour.
 12. Reordering a key's lines, or giving a spare word a letter, changes none of its bracelets.
 13. If one wrong, extra or missing row stops my bracelet from reading, `repair` lists my message. Every repair that it lists gives the message beside it.
+14. Whenever `read` turns a loop round, it tells me so, and the reversed rows are exactly the bracelet of the message that it prints.
+15. A loop that reads as typed is never turned round: it gives that message, with any warning from rule 10.
 
 ## Other rules
 - Each letter gets one word, so that all letters take the same number of rows, and a small code carries only some letters.
@@ -32,8 +34,8 @@
 - A key is printed even if its code only has room for the start word, unless it's checked. If the letters from `--letters` don't fit, no key is printed.
 - A key's words may be in any order, and the spare ones have to be comma-free too. A spare word in a loop is refused, unless it's the check word.
 - A key is checked if it has the line `checked`, in small letters, anywhere below its colours. It's a bad key if it has two, or has no word besides the start.
-- A checked key's bracelet ends with a check word, even if its message is empty. README.md says which word that is. If only that word is wrong or missing, the error from `read` has the word "check", even if the slip makes a second start word or leaves part of a word.
-- If a loop can't be read but its reverse can, the error says to try the other direction. For any other loop that it refuses, `read` suggests `repair`.
+- A checked key's bracelet ends with a check word, even if its message is empty. README.md says which word that is. If only that word is wrong or missing, any error from `read` has the word "check", even if the slip makes a second start word or leaves part of a word.
+- `read` turns round a loop that only reads in reverse, unless rule 11 forbids it, and then the error says to try the other direction. For any other loop that it refuses, it suggests `repair`. An error is always about the rows as they were typed.
 - `repair` lists its repairs by row, then as change, take out and add, then in the order of the key's colours. It gives only the first for each message. A row that's missing after the last is before row 1, and so is the only row of a loop that's typed with none.
 - The warning about the other direction comes before the output. It has the other message just as `read` would print it, with nothing escaped.
 - A key that isn't checked spends no rows on guarding against mistakes, so a wrong row can give another message with no warning.
