@@ -55,6 +55,21 @@ pub fn find(key: Key, rows: [Colour]) -> Map<List<Char>, Repair> {
   found
 }
 
+// Says whether changing one row's colour can make a bracelet. Unlike `find`, it stops at the first.
+pub fn has_one_wrong_row(key: Key, rows: [Colour]) -> Bool {
+  if not is_whole_words(key, rows.size) { return false }
+  filter = Sieve.new(key, rows)
+  for row in 0..rows.size {
+    for colour in 0..key.palette.names.size {
+      action = Edit.change(colour)
+      if colour == rows[row] or not filter.lets_through(action, row) { continue }
+      if bracelet.message_of(key, action.apply(rows, row)) is not none { return true }
+    }
+  }
+
+  false
+}
+
 fn is_whole_words(key: Key, size: Int) -> Bool {
   size % key.code.length == 0 and size >= (1 + key.check_count()) * key.code.length
 }

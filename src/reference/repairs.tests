@@ -35,6 +35,17 @@ pub fn PlainKey.read(self, rows: [Size]) -> List<Char>? {
   none
 }
 
+pub fn PlainKey.has_one_wrong_row(self, rows: [Size]) -> Bool {
+  for row in 0..rows.size {
+    for colour in 0..@colours {
+      changed = rows[..row] + [colour] + rows[row + 1..]
+      if changed != rows and @read(changed) is not none { return true }
+    }
+  }
+
+  false
+}
+
 // Each repair's words, and its message. Rows and colours are counted from 0.
 pub fn PlainKey.repairs(self, rows: [Size]) -> List<(Text, List<Char>)> {
   var tries = List<(Text, List<Size>)>()
