@@ -4,9 +4,10 @@ import io
 import system
 import terminal
 import unicode
-import ./bracelet { Misreading }
+import ./bracelet
 import ./chart
 import ./code { Colour, Length, is_upper_bound }
+import ./direction { Refusal }
 import ./families { Families, count_is_upper_bound }
 import ./invisible
 import ./key { Key }
@@ -142,12 +143,21 @@ fn weave(chosen: Key, text: Str, options: Weave) {
 
 fn read(chosen: Key, colours: List<Text>) {
   rows = load_rows(chosen.palette, colours)
-  reading = bracelet.read(chosen, rows) catch misreading {
-    fail Failure { problem: :impossible, message: explain(misreading, chosen, rows) }
+  choice = direction.choose(chosen, rows) catch refused {
+    fail Failure { problem: :impossible, message: explain(refused, chosen, rows) }
   }
 
-  warn_of_other_message(chosen, rows, reading.message)
-  print("{key.text_of(reading.message)}\n")
+  if choice.is_turned {
+    tell_of_turn()
+  } else {
+    warn_of_other_message(chosen, rows, choice.message)
+  }
+
+  print("{key.text_of(choice.message)}\n")
+}
+
+fn tell_of_turn() {
+  io.print_error("This loop was typed backwards, so it was read in the other direction.")
 }
 
 fn repair(chosen: Key, colours: List<Text>) {
@@ -188,8 +198,8 @@ fn warn_of(other: [Char]) {
   io.print_error("Read in the other direction, this loop says \"{key.text_of(other)}\".")
 }
 
-fn explain(misreading: Misreading, chosen: Key, rows: [Colour]) -> Text {
-  reason = match misreading {
+fn explain(refused: Refusal, chosen: Key, rows: [Colour]) -> Text {
+  reason = match refused.misreading {
     :partial_word => {
       sizes = "each word has {chosen.code.length} rows, but the loop has {rows.size}"
       if chosen.is_checked { "{sizes}, counting the check word's" } else { sizes }
@@ -199,10 +209,7 @@ fn explain(misreading: Misreading, chosen: Key, rows: [Colour]) -> Text {
     :wrong_check => "the check word is missing, or doesn't match the letters"
   }
 
-  if bracelet.message_of(chosen, rows.reversed()) is none {
-    return "{reason}; try the repair command"
-  }
-
+  if not refused.reads_in_reverse { return "{reason}; try the repair command" }
   "{reason}; try reading it in the other direction"
 }
 

@@ -171,10 +171,6 @@ test "read says why a pattern isn't a bracelet" with scenarios {
     expect run_command("read key", input: "") == unreadable("the start word isn't in this loop")
     expect run_command("read key b b r r r b b b")
       == unreadable("the word that begins at row 7 isn't a letter")
-    expect run_command("read key b r b b b r r r") == refusal(
-      1,
-      "the word that begins at row 2 isn't a letter; try reading it in the other direction",
-    )
   })
 }
 
@@ -465,6 +461,8 @@ test "the other direction needs a right check word too" with scenarios {
     expect run_command("read key a b c d b")
       == CommandResult { stdout: "XYZ\n", stderr: warning("XZY") }
     expect run_command("weave key XYZ --rows").stderr == warning("XZY")
+
+    // This is X backwards, but it's also Y or Z with one wrong row.
     expect run_command("read key a c b")
       == refusal(1, "{wrong_check}; try reading it in the other direction")
     expect run_command("read key a b b") == unreadable(wrong_check)
@@ -538,5 +536,77 @@ test "repair refuses bad input as read does" with scenarios {
   with_tool(() => {
     refused = run_command("repair {arguments}")
     expect refused.exit_code == 2 and refused == run_command("read {arguments}")
+  })
+}
+
+fn turned_round(message: Str) -> CommandResult {
+  CommandResult {
+    stdout: "{message}\n",
+    stderr: "This loop was typed backwards, so it was read in the other direction.\n",
+  }
+}
+
+test "read turns round a loop that was typed backwards, and says so" with scenarios {
+  with_tool(() => {
+    expect run_command("read key b r b b b r r r") == turned_round("h")
+
+    write_file("key", run_command("design red white blue gold -n 4").stdout)
+    input = spaced("wrgbrwrwwrgwrrwbwwrbwwgrwrwbrrgrrrrbwwrrwrgbbrgrwrrb")
+    expect run_command("read key", input: "{input}\n") == turned_round("BEST FRIENDS")
+  })
+}
+
+test "a loop is turned round at any cut, checked or not, from arguments or input" with scenarios {
+  (text, rows) = each(
+    (checked_key.replace("checked\n", ""), "wrbbwwbrwwrwbrrwrr"),
+    (copy checked_key, "rrwrwwrbbwwbrwwrwbrrw"),
+  )
+  with_key(
+    text,
+    () => for at in 0..rows.size {
+      typed = spaced(rows[at..] + rows[..at])
+      expect run_command("read key {typed}") == turned_round("HI MA")
+      expect run_command("read key", input: typed) == turned_round("HI MA")
+    },
+  )
+}
+
+test "a loop that reads both ways isn't turned round" with scenarios {
+  with_tool(() => {
+    write_file("key", run_command("design red white blue gold -n 3 --letters BFF").stdout)
+    expect run_command("read key b r r b r r g r r w r r")
+      == CommandResult { stdout: "BBF\n", stderr: warning("FBB") }
+  })
+}
+
+test "if a loop reads neither way, the error is about the rows as they were typed" with scenarios {
+  with_key(checked_key, () => {
+    expect run_command("read key w r w w r b b w w b r b w r w b r r w r r")
+      == unreadable("the word that begins at row 20 isn't a letter")
+  })
+}
+
+test "a checked bracelet with one wrong row is refused, even if it reads in reverse"
+    with scenarios {
+  woven = "rrwrrbwwbwwbwwbrrbrrb"
+  rows = "{woven[..12]}r{woven[13..]}"
+  with_key(checked_key, () => {
+    expect run_command("read key", input: spaced(woven)) == CommandResult { stdout: "HMMMH\n" }
+    for at in 0..rows.size {
+      refused = run_command("read key", input: spaced(rows[at..] + rows[..at]))
+      row = (12 - at).floor_mod(rows.size) + 1
+      reason = "the word that begins at row {row} isn't a letter"
+      expect refused == refusal(1, "{reason}; try reading it in the other direction")
+    }
+
+    expect run_command("read key", input: spaced(key.text_of(rows.char_list().reversed())))
+      == CommandResult { stdout: "HHH M\n" }
+  })
+}
+
+test "repair doesn't turn a loop round" with scenarios {
+  with_key(checked_key.replace("checked\n", ""), () => {
+    expect run_command("repair key w r b b w w b r w w r w b r r w r r")
+      == CommandResult { exit_code: 1, stderr: warning("HI MA") + refusal(1, no_repair).stderr }
   })
 }

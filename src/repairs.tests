@@ -1,16 +1,10 @@
 import random
 import sim
-import ./code { Code }
 import ./families { Families }
-import ./palette { Palette }
 import ./plain { all_words, words_of }
 import ./reference/repairs as reference { PlainKey }
+import ./samples { key_of }
 import ./search
-
-fn key_of(model: PlainKey) -> Key {
-  palette = Palette.new(List.filled_by(model.colours, colour => "c{colour}"))
-  Key.new(palette, Code.of(model.words, model.words[0].size), model.letters, model.is_checked)
-}
 
 fn in_words(repair: Repair) -> Text {
   match repair.action {

@@ -3,6 +3,7 @@ import ./families { Families, FamilyId, WordId }
 import ./key { Key }
 import ./palette { Palette }
 import ./plain { words_of }
+import ./reference/repairs as reference { PlainKey }
 
 // The start is 001, then come A, B, a space and é, and 202 is spare.
 pub fn small_key() -> Key {
@@ -14,6 +15,11 @@ pub fn small_key() -> Key {
 pub fn checked_key() -> Key {
   key = small_key()
   Key.new(key.palette, key.code, key.letters, is_checked: true)
+}
+
+pub fn key_of(model: PlainKey) -> Key {
+  palette = Palette.new(List.filled_by(model.colours, colour => "c{colour}"))
+  Key.new(palette, Code.of(model.words, model.words[0].size), model.letters, model.is_checked)
 }
 
 pub fn family_with(families: Families, word: WordId) -> FamilyId {

@@ -1,5 +1,5 @@
-// Check words and repairs, written slowly from the words of the ticket that asked for them. None of
-// the program's code is called.
+// Check words, repairs and reading backwards, written slowly from the words of the tickets that
+// asked for them. None of the program's code is called.
 
 // The first word is the start, then come the letters' words, and the rest are spare.
 pub data PlainKey { colours: Size, words: List<List<Size>>, letters: List<Char>, is_checked: Bool }
@@ -33,6 +33,13 @@ pub fn PlainKey.read(self, rows: [Size]) -> List<Char>? {
   }
 
   none
+}
+
+// The message, and whether the loop was turned round. A checked key refuses one wrong row even so.
+pub fn PlainKey.read_either_way(self, rows: [Size]) -> (List<Char>, Bool)? {
+  if @read(rows) is some(message) { return (message, false) }
+  backwards = try @read(rows.reversed())
+  if @is_checked and @has_one_wrong_row(rows) { none } else { (backwards, true) }
 }
 
 pub fn PlainKey.has_one_wrong_row(self, rows: [Size]) -> Bool {
