@@ -1,5 +1,5 @@
 // Chooses which way round to read a loop, since it doesn't show which way it was woven.
-import ./bracelet { Misreading }
+import ./bracelet { Misreading, carries, differ_only_at }
 import ./code { Colour }
 import ./key { Key }
 import ./repairs
@@ -11,6 +11,43 @@ pub data Refusal { misreading: Misreading, reads_in_reverse: Bool }
 
 // Reads a loop as it was typed, or failing that in reverse.
 pub fn choose(key: Key, rows: [Colour]) -> Choice {
+  // A loop that reads as typed is never turned round.
+  claim every message: List<Char> {
+    if carries(key, rows, message) {
+      succeeds and result.message == message and not result.is_turned
+    }
+  }
+
+  // The rows are exactly the message's bracelet, in the direction that's reported.
+  claim if succeeds {
+    if result.is_turned {
+      carries(key, rows.reversed(), result.message)
+    } else {
+      carries(key, rows, result.message)
+    }
+  }
+
+  // Wherever a checked bracelet is cut, it's refused if one row has another colour.
+  claim every woven: List<Colour> {
+    every message: List<Char> {
+      every row: Int {
+        if key.is_checked and carries(key, woven, message) and differ_only_at(woven, rows, row) {
+          fails
+        }
+      }
+    }
+  } by {
+    bracelet.wrong_row_is_refused(key, woven, message, rows, row)
+    repairs.changed_row_is_wrong(key, woven, message, rows, row)
+  }
+
+  // No other loop that reads in reverse is refused.
+  claim every message: List<Char> {
+    if fails and carries(key, rows.reversed(), message) {
+      key.is_checked and any row in 0..rows.size { repairs.is_wrong_row(key, rows, row) }
+    }
+  }
+
   reading = bracelet.read(key, rows) catch misreading {
     message = bracelet.message_of(key, rows.reversed())
       else fail Refusal { misreading, reads_in_reverse: false }

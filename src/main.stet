@@ -4,7 +4,7 @@ import io
 import system
 import terminal
 import unicode
-import ./bracelet
+import ./bracelet { carries }
 import ./chart
 import ./code { Colour, Length, is_upper_bound }
 import ./direction { Refusal }
@@ -142,6 +142,17 @@ fn weave(chosen: Key, text: Str, options: Weave) {
 }
 
 fn read(chosen: Key, colours: List<Text>) {
+  // It prints the message of the rows that were loaded, and has said by then if it reversed them.
+  claim before print_message(message) {
+    any load_rows(_, _) returned rows {
+      if tell_of_turn called {
+        bracelet.message_of(chosen, rows) is none and carries(chosen, rows.reversed(), message)
+      } else {
+        carries(chosen, rows, message)
+      }
+    }
+  }
+
   rows = load_rows(chosen.palette, colours)
   choice = direction.choose(chosen, rows) catch refused {
     fail Failure { problem: :impossible, message: explain(refused, chosen, rows) }
@@ -153,8 +164,10 @@ fn read(chosen: Key, colours: List<Text>) {
     warn_of_other_message(chosen, rows, choice.message)
   }
 
-  print("{key.text_of(choice.message)}\n")
+  print_message(choice.message)
 }
+
+fn print_message(message: [Char]) { print("{key.text_of(message)}\n") }
 
 fn tell_of_turn() {
   io.print_error("This loop was typed backwards, so it was read in the other direction.")
