@@ -55,7 +55,7 @@ proof fn should_be_key_colour(key: Key, rows: [Colour], row: Int) {
   }
 }
 
-// A row that's knotted in another colour is a wrong row, since it can be changed back.
+// A row that's knotted in another colour is a wrong row.
 pub proof fn changed_row_is_wrong(
   key: Key,
   rows: [Colour],
@@ -66,6 +66,6 @@ pub proof fn changed_row_is_wrong(
   require carries(key, rows, message), bracelet.differ_only_at(rows, wrong, row)
   claim is_wrong_row(key, wrong, row)
 
+  // Changing it back gives the bracelet again.
   prove Edit.change(rows[row]).applied(wrong, row) == rows
-  prove should_be(key, wrong, row, rows[row])
 }
