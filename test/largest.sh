@@ -18,8 +18,17 @@ round_trip() {
   printf '%s\n' "$message" | cmp - got
 }
 
+# Types the last round trip's bracelet backwards.
+backwards() {
+  { tail -n +1002 rows; head -n 1001 rows; } | tac | quietly read key > got
+  printf '%s\n' "$message" | cmp - got
+  echo 'This loop was typed backwards, so it was read in the other direction.' | cmp - err
+}
+
 round_trip red white blue gold -n 11
+backwards
 round_trip red white blue gold -n 11 --checked
+backwards
 
 # That bracelet, with a row knotted twice.
 sed 500000p rows | quietly repair key > got
