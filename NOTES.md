@@ -1,7 +1,7 @@
 # Notes
 
 ## Open questions
-- `read` should turn round any loop that only reads in reverse. But with a checked key, a few of those are also a bracelet with one wrong row, as typed. With the key from `design red white blue -n 3 --checked --letters "HI MA"`, "HMMMH" with row 13 in red is exactly "HHH M" backwards. Rule 11 wins, so just those loops are still refused, and the error says to try the other direction. Is that acceptable? Turning them round would let one wrong row give another message.
+- `read` should turn round any loop that only reads in reverse. But with a checked key, a few of those are also a bracelet with one wrong row, as typed. With the key from `design red white blue -n 3 --checked --letters "HI MA"`, "HMMMH" with row 13 in red is exactly "HHH M" backwards. Rule 11 wins, so just those loops are still refused, and the error says to try the other direction. Is that acceptable? Turning them round would let one wrong row give another message. Typing such a loop the other way does give it, since it then reads as typed (rule 15).
 
 ## Rules that must always hold
 1. No word of a code that I'm offered appears across two of its words laid end to end.
