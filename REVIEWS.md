@@ -20,3 +20,23 @@ Worst first. key.txt and checked.txt are README.md's keys.
 5. **A check word misses letters in the wrong order.** `read checked.txt r r r g r w b r r w w g w w b r` is HI with its letters swapped, and prints `IH`.
 
 Two smaller things. `repair` took 15 s and about 900 MB for one wrong row in 20,000 checked letters, and both grow with the square, but no real bracelet is that long. And if standard error can't be written, `read` turns a loop round without its notice, and still exits with 0.
+
+## 2027-01-07, of commit e8c888f
+
+**Two small bugs,** both in how the command line reports a problem. I found none in the codes, bracelets or repairs. The last review's five gaps are still open.
+
+### What I tried
+- Rule 8, against builds of 3552841, a9443a7 and 346a665. With 1,128 of their keys, full of odd letters and colour names, 4,653 messages gave the same rows and read back the same.
+- Every budget from 1 to 400, and 150 larger ones, at 18 sizes. Each code passed my own comma-free check, and no larger budget gave a smaller one. I also ran 64 sizes at the default budget, and 9 and 10 colours in 2 rows until the search ended, at the known maximums.
+- Seven searches on one core, and under valgrind, which has no AVX-512. The keys were the same.
+- 50 everyday names and messages, typed backwards, with keys of many other sizes than README.md's.
+- Messages that look like options, repeated options, colours typed at a terminal, and slow, non-blocking or closed streams.
+
+### Bugs
+1. **An error about a command or an option hides an invisible character.** In bash, `design red blue -n 4 $'--checked\u200b'` prints `unknown option "--checked". Did you mean --checked?`, with the U+200B unseen inside the quotes. It should show `--checked<U+200B>`, since NOTES.md says that an error writes such a character by its number, as it does for a colour. A no-break space, which a command pasted from a web page may have, is hidden too: try `weave key.txt hi $'--rows\u00a0'` or `$'read\u00a0key.txt' r`.
+2. **Help that can't be written exits with 101.** `--help > /dev/full` and `weave --help > /dev/full` print `The program couldn't write its standard output.` NOTES.md says that the code is 3 if output was lost, as it is for `weave key.txt hi > /dev/full`.
+
+### For the owner to decide
+1. **With two rows a word, NOTES.md's open question is about everyday messages.** It says "a few" loops, and README.md only calls it common with one row. Take ten.txt from `design red white blue gold pink teal mint navy lime cyan -n 2 --checked`. Typed backwards, 9 of my 50 good bracelets are refused, including the ticket's own BEST FRIENDS. With `design red white blue gold pink -n 2 --checked --letters TEXT`, it's 19 of the 47 that fit, such as LOVE. The error can't be trusted either: `read ten.txt r g c m w t m p w g` is LEO in the woven direction, with row 3 wrong. It says to try the other direction, which prints `DPF` with no warning. None of my messages met this with three rows or more. Should `design --checked` warn about short words, or that error suggest `repair`?
+2. **A check word can have one letter that it never counts.** The last word in dictionary order adds nothing to the remainder, so its letter can be skipped or doubled unnoticed. With the key from `design red white blue -n 4 --checked`, that's W. `r r r w b r w b b w r w b r r w` is NOW with its W skipped and its check word intact, and `read` prints `NO`. It's Y for four colours in three rows. Only one wrong row is promised, but skipping a letter on the chart is an easy slip, and README.md doesn't name it.
+3. **Text after `--letters` without quotes becomes colours.** `design red white blue -n 4 --letters MEET AT TEN > key.txt` exits with 0, and makes a key with threads called AT and TEN. `weave` takes a message without quotes, so it's a natural slip. Should `design` say which colours it used?
