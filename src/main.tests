@@ -87,6 +87,17 @@ test "an error shows the character that's wrong, even if it's invisible" with sc
   })
 }
 
+test "an error about a command or an option shows an invisible character too" with scenarios {
+  with_tool(() => {
+    expect run_command("design red blue -n 4 --checked\u{200b}")
+      == refusal(2, `unknown option "--checked<U+200B>". Did you mean --checked? (see --help)`)
+    expect run_command("weave key hi --rows\u{a0}")
+      == refusal(2, `unknown option "--rows<U+00A0>". Did you mean --rows? (see --help)`)
+    expect run_command("read\u{a0}key r")
+      == refusal(2, `unknown command "read<U+00A0>key" (see --help)`)
+  })
+}
+
 // Every character below U+10000 that looks like a space or like nothing, apart from the controls
 // and direction marks that the log escapes for itself.
 const unseen_characters = List
