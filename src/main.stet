@@ -53,14 +53,18 @@ table Problem | exit_code: u8 {
 
 data Failure { problem: Problem, message: Text }
 
+// Every error is written by `report`, which shows its invisible characters.
+claim never uses Log except [report, io.print_error]
+
 fn main() -> u8 {
   command = cli.read<Command>("bracelet") catch e { return cli.report(e) }
-  run(command) catch failure {
-    message = system.unquoted_line(invisible.spelled_out(failure.message))
-    return io.report(failure.problem.exit_code, "bracelet: {message}")
-  }
-
+  run(command) catch failure { return report(failure) }
   0
+}
+
+fn report(failure: Failure) -> u8 {
+  message = system.unquoted_line(invisible.spelled_out(failure.message))
+  io.report(failure.problem.exit_code, "bracelet: {message}")
 }
 
 fn run(command: Command) {

@@ -134,6 +134,27 @@ test "no error hides a character, wherever its text came from" with scenarios {
   })
 }
 
+test "no error hides a character, whichever argument it's in" with scenarios {
+  unseen = each('\u{a0}', '\u{ad}', '\u{200b}', '\u{3000}', '\u{3164}', '\u{feff}', '\u{e0100}')
+  line = each(
+    "design a b -n 3 --letters x --budget=9 --checked",
+    "weave key o --rows",
+    "read key r r r b",
+    "repair key r r b",
+    "help weave",
+    "-h",
+  )
+  with_tool(
+    () => for at in 0..=line.size {
+      stderr = run_command("{line[..at]}{unseen}{line[at..]}").stderr
+      expect not stderr.contains("{unseen}")
+      if stderr.starts_with("bracelet: unknown") {
+        expect stderr.contains("<U+{Int(unseen).hex(4).upper_ascii()}>")
+      }
+    }
+  )
+}
+
 test "a key that's missing or spoiled isn't used" with scenarios {
   with_tool(() => {
     expect run_command("weave lost o") == refusal(2, "lost: no such file or folder")
