@@ -57,7 +57,10 @@ data Failure { problem: Problem, message: Text }
 claim never uses Log except [report, io.print_error]
 
 fn main() -> u8 {
-  command = cli.read<Command>("bracelet") catch e { return cli.report(e) }
+  command = cli.read<Command>("bracelet") catch e {
+    return report(Failure { problem: :bad_input, message: "{e.text().unquoted()} (see --help)" })
+  }
+
   run(command) catch failure { return report(failure) }
   0
 }
