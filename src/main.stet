@@ -71,6 +71,11 @@ fn report(failure: Failure) -> u8 {
 }
 
 fn run(command: Command) {
+  // Nothing is printed once a notice or a warning has been lost, except design's key.
+  claim before print(_) {
+    command is :design(_, _) or every Stderr.write(_) returned outcome { outcome is :done }
+  }
+
   match command {
     :design(colours, options) => design(colours, options)
     :weave(file, words, options) => weave(load_key(file), words.join(" "), options)
