@@ -30,7 +30,7 @@
 - There have to be at least two colours. A name is one word with no comma, and case doesn't matter.
 - A letter is one printable Unicode character. One that the key only has in the other case is woven in that case.
 - To clean a text is to drop every U+FE0E and U+FE0F, and then put it in NFC. `design` cleans the text of `--letters`, and refuses an invisible (default-ignorable) character that's left, by its number and with exit code 2. `weave` only cleans a message that the key can't weave as it is, and then treats it as if the cleaned text had been typed. A key is never cleaned, and may have invisible letters.
-- A key or a pattern may begin with a byte-order mark. A no-break or other non-ASCII space doesn't separate colours. An error writes such a space, or an invisible character, by its number, as in `<U+00A0>`.
+- A key or a pattern may begin with a byte-order mark. A no-break or other non-ASCII space doesn't separate colours. Every error, even about a command or an option, writes such a space or an invisible character by its number, as in `<U+00A0>`. A control or a direction mark is written as its bytes, as in `\x01`.
 - A key is printed even if its code only has room for the start word, unless it's checked. If the letters from `--letters` don't fit, no key is printed.
 - A key's words may be in any order, and the spare ones have to be comma-free too. A spare word in a loop is refused, unless it's the check word.
 - A key is checked if it has the line `checked`, in small letters, anywhere below its colours. It's a bad key if it has two, or has no word besides the start.
@@ -39,4 +39,5 @@
 - `repair` lists its repairs by row, then as change, take out and add, then in the order of the key's colours. It gives only the first for each message. A row that's missing after the last is before row 1, and so is the only row of a loop that's typed with none.
 - The warning about the other direction comes before the output. It has the other message just as `read` would print it, with nothing escaped.
 - A key that isn't checked spends no rows on guarding against mistakes, so a wrong row can give another message with no warning.
-- The exit code is 1 if the letters don't fit, a checked key would have only the start, a message has a letter that the key lacks, `read` is given a loop that isn't a bracelet, or `repair` finds no repair. It's 2 for a bad argument, colour or key, and 3 if output was lost. A closed pipe ends it quietly with 141.
+- The exit code is 1 if the letters don't fit, a checked key would have only the start, a message has a letter that the key lacks, `read` is given a loop that isn't a bracelet, or `repair` finds no repair. It's 2 for a bad argument, colour or key, and 3 if output or help was lost. A closed pipe ends it quietly with 141.
+- If `read`, `weave` or `repair` can't write a notice or a warning, it stops there and prints nothing. The exit code is 3, or 141 for a closed pipe, even if `repair` would have found no repair. An error that can't be written keeps its exit code, and `design` prints its key whatever becomes of standard error.

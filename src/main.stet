@@ -49,23 +49,36 @@ table Problem | exit_code: u8 {
   impossible  | 1  // The request makes sense, but can't be met.
   bad_input   | 2
   lost_output | 3
+  closed_pipe | 141
 }
 
 data Failure { problem: Problem, message: Text }
 
-// Every error is written by `report`, which shows its invisible characters.
-claim never uses Log except [report, io.print_error]
+// Every error is written by `report`, which shows its invisible characters. All else goes through
+// `warn` or `print`, which fail if it's lost, apart from what `design` says of its search.
+claim never uses Log except [report, warn, design]
+claim never uses Stdout except [print, cli.read]  // That's told not to print the help.
 
 fn main() -> u8 {
-  command = cli.read<Command>("bracelet") catch e {
-    return report(Failure { problem: :bad_input, message: "{e.text().unquoted()} (see --help)" })
-  }
-
-  run(command) catch failure { return report(failure) }
+  run_command_line() catch failure { return report(failure) }
   0
 }
 
+fn run_command_line() {
+  command = cli.read<Command>("bracelet", prints_help: false) catch e {
+    if e.reason is not :help {
+      fail Failure { problem: :bad_input, message: "{e.text().unquoted()} (see --help)" }
+    }
+
+    for line in e.help { print("{line.unquoted()}\n") }
+    return
+  }
+
+  run(command)
+}
+
 fn report(failure: Failure) -> u8 {
+  if failure.problem is :closed_pipe { return failure.problem.exit_code }
   message = system.unquoted_line(invisible.spelled_out(failure.message))
   io.report(failure.problem.exit_code, "bracelet: {message}")
 }
@@ -182,7 +195,7 @@ fn read(chosen: Key, colours: List<Text>) {
 fn print_message(message: [Char]) { print("{key.text_of(message)}\n") }
 
 fn tell_of_turn() {
-  io.print_error("This loop was typed backwards, so it was read in the other direction.")
+  warn("This loop was typed backwards, so it was read in the other direction.")
 }
 
 fn repair(chosen: Key, colours: List<Text>) {
@@ -220,7 +233,7 @@ fn warn_of_other_message(chosen: Key, rows: [Colour], message: [Char]) {
 }
 
 fn warn_of(other: [Char]) {
-  io.print_error("Read in the other direction, this loop says \"{key.text_of(other)}\".")
+  warn("Read in the other direction, this loop says \"{key.text_of(other)}\".")
 }
 
 fn explain(refused: Refusal, chosen: Key, rows: [Colour]) -> Text {
@@ -259,8 +272,18 @@ fn load_key(file: cli.File) -> Key {
   }
 }
 
-fn print(text: Str) {
-  io.with_stdout(add => add(text)) catch e {
-    fail Failure { problem: :lost_output, message: "the output is incomplete: {e}" }
+// Writes a notice or a warning. The output could mislead without it, so it's a failure to lose one.
+fn warn(line: Str) {
+  if Stderr.write("{line}\n") is :failed(reason) {
+    fail lost(io.Error { path: "standard error", reason })
   }
+}
+
+fn print(text: Str) {
+  io.with_stdout(add => add(text)) catch e { fail lost(e) }
+}
+
+fn lost(e: io.Error) -> Failure {
+  problem: Problem = if e.reason is :closed { :closed_pipe } else { :lost_output }
+  Failure { problem, message: "the output is incomplete: {e}" }
 }
