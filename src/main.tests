@@ -61,6 +61,17 @@ test "design refuses what it can't do" with scenarios {
   })
 }
 
+const needs_quotes = "there are colours both before and after --letters TEXT: put the text in quotes if it has spaces, and keep the colours together"
+
+test "design doesn't take the rest of an unquoted text for colours" with scenarios {
+  with_tool(() => {
+    expect run_command("design red white blue -n 4 --letters MEET AT TEN")
+      == refusal(2, needs_quotes)
+    expect run_command("design --letters 'HI MA' red white -n 3 blue").stdout
+      == checked_key.replace("checked\n", "")
+  })
+}
+
 test "weave prints a chart, or just the rows" with scenarios {
   with_tool(() => {
     expect run_command("weave key Oh").stdout
