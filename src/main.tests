@@ -72,6 +72,50 @@ test "design doesn't take the rest of an unquoted text for colours" with scenari
   })
 }
 
+test "design's arguments may be in any order that doesn't put --letters among the colours"
+    with scenarios {
+  var arguments: List<Text> = ["red", "white", "blue"]
+  place = each(0..=3)
+  arguments.insert(place, each("--letters HI", "--letters=HI"))
+  arguments.insert(each(0..=4), each("-n 3", "--length=3"))
+  arguments.insert(each(0..=5), "--checked")
+  with_tool(() => {
+    expect run_command("design {arguments.join(" ")}")
+      == if place is 0 | 3 {
+        run_command("design red white blue -n 3 --checked --letters HI")
+      } else {
+        refusal(2, needs_quotes)
+      }
+  })
+}
+
+test "the last --letters counts, and what follows -- is a colour" with scenarios {
+  with_tool(() => {
+    expect run_command("design --letters X red white blue -n 3 --letters HI") == design_for("HI")
+    expect run_command("design red --letters X white blue -n 3 --letters HI")
+      == refusal(2, needs_quotes)
+    expect run_command("design red white -n 3 --letters HI -- blue") == refusal(2, needs_quotes)
+    expect run_command("design red -n 3 -- --letters blue").stdout
+      .starts_with("colours red --letters blue\n")
+  })
+}
+
+test "design's help gives its options" with scenarios {
+  stdout = """
+    usage: bracelet design [options] [COLOUR...]
+    search for a large code, and print its key
+      -n, --length ROWS  the number of rows in each word (at least 1) (required)
+      --letters TEXT     give words to the characters of this text, and no others
+      --budget CHOICES   the most choices that the search may try (at least 1) (20000000 by default)
+      --checked          end each bracelet with a word that catches a wrong row
+      -h, --help
+
+    """
+  with_tool(() => {
+    expect run_command("design --help") == CommandResult { stdout }
+  })
+}
+
 test "weave prints a chart, or just the rows" with scenarios {
   with_tool(() => {
     expect run_command("weave key Oh").stdout
