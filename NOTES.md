@@ -27,6 +27,7 @@
 - A choice is one word put into a code that's being built. All the workers' choices count toward the budget.
 - Only this run's own evidence makes a code the largest, and never a published result. Above 1,000 families, it doesn't try to rule out every larger code.
 - When the backtracking ends, an audit has to agree before the code is called the largest. It puts no word into a code, so it isn't counted in the budget. It adds about a tenth to the time for 4 colours in 4 rows, and less for 2 rows.
+- The last `--letters` counts. Colours on both sides of any of them are refused, even with other options between, or if it's written `--letters=TEXT`.
 - There have to be at least two colours. A name is one word with no comma, and case doesn't matter.
 - A letter is one printable Unicode character. One that the key only has in the other case is woven in that case.
 - To clean a text is to drop every U+FE0E and U+FE0F, and then put it in NFC. `design` cleans the text of `--letters`, and refuses an invisible (default-ignorable) character that's left, by its number and with exit code 2. `weave` only cleans a message that the key can't weave as it is, and then treats it as if the cleaned text had been typed. A key is never cleaned, and may have invisible letters.

@@ -18,7 +18,7 @@ import ./search { Finding }
 
 // Designs comma-free codes over thread colours, and weaves messages into bracelets with them.
 type Command =
-  | design(colour: List<Text>, Design)           // search for a large code, and print its key
+  | design(Design)                               // search for a large code, and print its key
   | weave(key: cli.File, message: Words, Weave)  // print a knotting chart for a message
   // read a loop's colours, given here or on standard input
   | read(key: cli.File, colour: List<Text>)
@@ -26,11 +26,16 @@ type Command =
   | repair(key: cli.File, colour: List<Text>)
 
 data Design {
-  length: Length,                // the number of rows in each word
-  letters: Text?,                // give words to the characters of this text, and no others
+  length: Length,  // the number of rows in each word
+  arguments: List<Argument>,
   budget: Choices = 20_000_000,  // the most choices that the search may try
   checked: Bool,                 // end each bracelet with a word that catches a wrong row
 }
+
+// These are read into one list, since their order matters.
+type Argument =
+  | colour(Text)
+  | letters(Text)  // give words to the characters of this text, and no others
 
 data Weave {
   rows: Bool,  // print only the colour of each row
@@ -40,10 +45,8 @@ type Words = List<Text> where it.size > 0
 type Choices = Int where it >= 1
 
 Command is cli.Cli
-
-Design is cli.Cli {
-  length as "-n --length ROWS", letters as "--letters TEXT", budget as "--budget CHOICES"
-}
+Design is cli.Cli { length as "-n --length ROWS", budget as "--budget CHOICES" }
+Argument is cli.Cli { colour as "COLOUR", letters as "--letters TEXT" }
 
 table Problem | exit_code: u8 {
   impossible  | 1  // The request makes sense, but can't be met.
@@ -70,7 +73,11 @@ fn run_command_line() {
       fail Failure { problem: :bad_input, message: "{e.text().unquoted()} (see --help)" }
     }
 
-    for line in e.help { print("{line.unquoted()}\n") }
+    // A second --letters only replaces the first, so the help doesn't invite one.
+    for line in e.help {
+      print("{line.unquoted().trim_suffix(" (can be repeated)")}\n")
+    }
+
     return
   }
 
@@ -86,18 +93,40 @@ fn report(failure: Failure) -> u8 {
 fn run(command: Command) {
   // Nothing is printed once a notice or a warning has been lost, except design's key.
   claim before print(_) {
-    command is :design(_, _) or every Stderr.write(_) returned outcome { outcome is :done }
+    command is :design(_) or every Stderr.write(_) returned outcome { outcome is :done }
   }
 
   match command {
-    :design(colours, options) => design(colours, options)
+    :design(options) => {
+      (colours, text) = colours_and_text(options.arguments)
+      design(colours, text, options)
+    }
     :weave(file, words, options) => weave(load_key(file), words.join(" "), options)
     :read(file, colours) => read(load_key(file), colours)
     :repair(file, colours) => repair(load_key(file), colours)
   }
 }
 
-fn design(colours: List<Text>, options: Design) {
+// Colours on both sides of --letters are most likely the rest of a text that has no quotes.
+fn colours_and_text(arguments: [Argument]) -> (List<Text>, Text?) {
+  var colours = List<Text>(), text: Text? = none, are_colours_over = false
+  for argument in arguments {
+    match argument {
+      :colour(_) if are_colours_over => fail Failure { problem: :bad_input, message: quotes_advice }
+      :colour(name) => colours.push(name)
+      :letters(given) => {
+        text = given
+        are_colours_over = not colours.is_empty()
+      }
+    }
+  }
+
+  (colours, text)
+}
+
+const quotes_advice = "there are colours both before and after --letters TEXT: put the text in quotes if it has spaces, and keep the colours together"
+
+fn design(colours: List<Text>, given_text: Text?, options: Design) {
   // What's said about larger codes is true of the colours and the length that were asked for.
   claim before summary(finding, family_count) {
     is_upper_bound(family_count, colours.size, options.length)
@@ -107,7 +136,7 @@ fn design(colours: List<Text>, options: Design) {
 
   // A key that's designed for a text weaves it, and has no invisible letter.
   claim before key_file.format(printed) {
-    if options.letters is some(text) {
+    if given_text is some(text) {
       (every letter in printed.letters_for(text) { printed.letters.has(letter) })
         and every letter in printed.letters { not unicode.is_default_ignorable(letter) }
     }
@@ -119,7 +148,7 @@ fn design(colours: List<Text>, options: Design) {
   }
 
   // A search can be long, so this is tested first.
-  wanted = options.letters.map(text => key.letters_to_carry(text)) catch e {
+  wanted = given_text.map(text => key.letters_to_carry(text)) catch e {
     fail Failure { problem: :bad_input, message: "{e}" }
   }
 
@@ -133,7 +162,7 @@ fn design(colours: List<Text>, options: Design) {
   }
 
   missing = designed.lacking("ABCDEFGHIJKLMNOPQRSTUVWXYZ")
-  if options.letters is none and not missing.is_empty() {
+  if given_text is none and not missing.is_empty() {
     io.print_error("There's no room for {missing}. Add colours or rows, or choose with --letters.")
   }
 
