@@ -697,3 +697,40 @@ test "repair doesn't turn a loop round" with scenarios {
       == CommandResult { exit_code: 1, stderr: warning("HI MA") + refusal(1, no_repair).stderr }
   })
 }
+
+// A checked key, from its words. Each colour is given by its first letter.
+fn checked_key_of(colours: Str, letters: Str, words: Str) -> Text {
+  meanings = letters.char_list().map(letter => key.label(letter))
+  var text = "colours {colours}\nchecked\n"
+  for at, word in words.words().list() {
+    meaning = if at == 0 { "start" } else { meanings.get(at - 1) else "spare" }
+    text.add("{meaning} {spaced(word)}\n")
+  }
+
+  text
+}
+
+const readme_words = """
+  rrrg rrwg rrbr rrbw rrbg rwrr rwrg rwwr rwww rwwg rwbr rwbw rwbg rbbr rbbw rbbg wrwg wrbr wrbw
+  wrbg wwbr wwbw wwbg wbbr wbbw wbbg bbbr bbbw bbbg grrg grwg grbr grbw grbg gwrr gwrg gwwr gwww
+  gwwg gwbr gwbw gwbg gwgr gwgg gbrr gbrb gbrg gbwr gbww gbwb gbwg gbbr gbbw gbbg gbgr gbgg ggrg
+  """
+
+// README.md's checked.txt.
+const readme_key = checked_key_of(
+  "red white blue gold",
+  " ABCDEFGHIJKLMNOPQRSTUVWXYZ0123456789.,!?'-&:()♥",
+  readme_words,
+)
+
+test "repair finds a slip in a loop that was typed backwards" with scenarios {
+  with_key(readme_key, () => {
+    expect run_command("repair key g b w r r r w r g r w b g r r r") == CommandResult {
+      stdout: "Change row 2 to red: \"DE\"\nChange row 12 to red, and read it backwards: \"ED\"\n",
+    }
+
+    write_file("key", checked_key)
+    expect run_command("repair key w r w w r b b w w b w w r w b r r w r r")
+      == CommandResult { stdout: "Add red before row 11, and read it backwards: \"HI MA\"\n" }
+  })
+}
