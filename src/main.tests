@@ -1,6 +1,10 @@
 // These tests run the real main on a simulated machine.
+import random
 import unicode
 import server/scenarios { CommandResult, run_command, write_file }
+import ./edits { Edit }
+import ./reference/repairs as reference { PlainKey }
+import ./samples { drawn_key, key_of }
 
 fn with_tool(scene: fn()) { with_key(tiny_key, scene) }
 
@@ -733,4 +737,60 @@ test "repair finds a slip in a loop that was typed backwards" with scenarios {
     expect run_command("repair key w r w w r b b w w b w w r w b r r w r r")
       == CommandResult { stdout: "Add red before row 11, and read it backwards: \"HI MA\"\n" }
   })
+}
+
+// Runs read or repair on these rows, in the colours that `key_of` gives a key.
+fn run_on(command: Str, rows: [Colour]) -> CommandResult {
+  run_command("{command} key", input: rows.map(colour => "c{colour}").join(" "))
+}
+
+fn drawn_message(edit rng: random.Rng, model: PlainKey) -> List<Char> {
+  List.filled_by(rng.below(5), _ => model.letters[rng.below(model.letters.size)])
+}
+
+// Does what a line from repair says, as a knotter would, and returns the rows to read.
+fn followed(advice: Str, typed: [Colour]) -> List<Colour> {
+  (step, reversal) = advice.cut(',')
+  var rows = copy typed
+  match step.words().list() {
+    ["Change", "row", row, "to", colour] => rows[number_in(row) - 1] = number_in(colour)
+    ["Take", "out", "row", row] => _ = rows.remove(number_in(row) - 1)
+    ["Add", colour, "before", "row", row] => rows.insert(number_in(row) - 1, number_in(colour))
+    else => panic("it's not an instruction")
+  }
+
+  if reversal == " and read it backwards" { rows.reversed() } else { rows }
+}
+
+fn number_in(word: Str) -> Size {
+  word.trim_prefix("c").to_int() else panic("it has no number")
+}
+
+test "whichever way a slip is typed, repair lists my message, and all its advice works" (seed: u32)
+    with scenarios {
+  var rng = random.new(seed)
+  model = drawn_key(edit rng)
+  with_key(
+    key_file.format(key_of(model)),
+    () => for _ in 0..10 {
+      message = drawn_message(edit rng, model)
+      woven = model.weave(message)
+      colour = rng.below(model.colours)
+      slip = [Edit.change(colour), :take_out, :add(colour)][rng.below(3)]
+      slipped = slip.apply(woven, rng.below(woven.size))
+      at = rng.below(slipped.size + 1)
+      rows = slipped[at..] + slipped[..at]
+      if model.read(rows) is not none or model.read(rows.reversed()) is not none { continue }
+
+      for typed in [copy rows, rows.reversed()] {
+        listed = run_on("repair", typed)
+        expect listed.exit_code == 0 and listed.stdout.contains(": \"{key.text_of(message)}\"\n")
+        for line in listed.stdout.lines() {
+          (advice, quoted) = line.cut(':')
+          said = model.read(followed(advice, typed)) else panic("the advice makes no bracelet")
+          expect quoted == " \"{key.text_of(said)}\""
+        }
+      }
+    },
+  )
 }

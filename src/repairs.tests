@@ -1,10 +1,7 @@
 import random
-import sim
-import ./families { Families }
 import ./plain { all_words, words_of }
 import ./reference/repairs as reference { PlainKey }
-import ./samples { key_of }
-import ./search
+import ./samples { drawn_key, key_of }
 
 fn in_words(repair: Repair) -> Text {
   match repair.action {
@@ -30,15 +27,6 @@ test "every short loop reads and is repaired as the plain version says" {
   for size in 0..=longest {
     for rows in all_words(colours, size) { compare(key, model, rows) }
   }
-}
-
-// Any of a designed code's words may be the start, and any number of them may be spare.
-fn drawn_key(edit rng: random.Rng) -> PlainKey {
-  (colours, length) = sim.one_of([(5, 1), (4, 2), (3, 3), (4, 3), (3, 4), (2, 5)])
-  var words = search.find_code(Families.new(colours, length), 100).code.words
-  rng.shuffle(edit words)
-  letters = key.usual_letters(2 + rng.below(words.size - 1))
-  PlainKey { colours, words, letters, is_checked: rng.below(2) == 0 }
 }
 
 test "a bracelet with slips is repaired as the plain version says" (seed: u32) {

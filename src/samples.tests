@@ -1,9 +1,12 @@
+import random
+import sim
 import ./code { Code }
 import ./families { Families, FamilyId, WordId }
 import ./key { Key }
 import ./palette { Palette }
 import ./plain { words_of }
 import ./reference/repairs as reference { PlainKey }
+import ./search
 
 // The start is 001, then come A, B, a space and é, and 202 is spare.
 pub fn small_key() -> Key {
@@ -20,6 +23,15 @@ pub fn checked_key() -> Key {
 pub fn key_of(model: PlainKey) -> Key {
   palette = Palette.new(List.filled_by(model.colours, colour => "c{colour}"))
   Key.new(palette, Code.of(model.words, model.words[0].size), model.letters, model.is_checked)
+}
+
+// Any of a designed code's words may be the start, and any number of them may be spare.
+pub fn drawn_key(edit rng: random.Rng) -> PlainKey {
+  (colours, length) = sim.one_of([(5, 1), (4, 2), (3, 3), (4, 3), (3, 4), (2, 5)])
+  var words = search.find_code(Families.new(colours, length), 100).code.words
+  rng.shuffle(edit words)
+  letters = key.usual_letters(2 + rng.below(words.size - 1))
+  PlainKey { colours, words, letters, is_checked: rng.below(2) == 0 }
 }
 
 pub fn family_with(families: Families, word: WordId) -> FamilyId {

@@ -43,6 +43,21 @@ pub proof fn slip_is_repaired(
   }
 }
 
+// So is one that's typed backwards, unless the slip has made another bracelet.
+pub proof fn backward_slip_is_repaired(
+  key: Key,
+  rows: [Colour],
+  message: List<Char>,
+  slip: Edit,
+  row: Size,
+  typed: List<Colour>,
+) {
+  require carries(key, rows, message)
+  require slip.can_be_at(row, rows.size), typed.reversed() == slip.applied(rows, row)
+  require every other: List<Char> { not carries(key, typed.reversed(), other) }
+  claim if find(key, typed) returns found { found.has(message) }
+}
+
 proof fn should_be_key_colour(key: Key, rows: [Colour], row: Int) {
   claim every colour: Colour {
     every message: List<Char> {
