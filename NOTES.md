@@ -16,7 +16,7 @@
 10. I'm warned exactly when the other direction gives a different message. `repair` warns me even if the loop doesn't read forwards.
 11. With a checked key, my bracelet is always refused if one row has the wrong colour.
 12. Reordering a key's lines, or giving a spare word a letter, changes none of its bracelets.
-13. If one wrong, extra or missing row stops my bracelet from reading, `repair` lists my message. Every repair that it lists gives the message beside it.
+13. If one wrong, extra or missing row stops my bracelet from reading in the woven direction, `repair` lists my message when I type it that way. If it reads in neither direction, `repair` lists my message whichever way I type it. Every repair gives the message beside it, in the direction that it says.
 14. Whenever `read` turns a loop round, it tells me so, and the reversed rows are exactly the bracelet of the message that it prints.
 15. A loop that reads as typed is never turned round: it gives that message, with any warning from rule 10.
 
@@ -37,7 +37,7 @@
 - A key is checked if it has the line `checked`, in small letters, anywhere below its colours. It's a bad key if it has two, or has no word besides the start.
 - A checked key's bracelet ends with a check word, even if its message is empty. README.md says which word that is. If only that word is wrong or missing, any error from `read` has the word "check", even if the slip makes a second start word or leaves part of a word.
 - `read` turns round a loop that only reads in reverse, unless rule 11 forbids it, and then the error says to try the other direction. For any other loop that it refuses, it suggests `repair`. An error is always about the rows as they were typed.
-- `repair` lists its repairs by row, then as change, take out and add, then in the order of the key's colours. It gives only the first for each message. A row that's missing after the last is before row 1, and so is the only row of a loop that's typed with none.
+- `repair` lists its repairs by row, then as change, take out and add, then in the order of the key's colours. Those that are read backwards follow all the others, in the same order. It gives only the first for each message. If there's none, the error says whether it tried one direction or both. A row that's missing after the last is before row 1, and so is the only row of a loop that's typed with none.
 - The warning about the other direction comes before the output. It has the other message just as `read` would print it, with nothing escaped.
 - A key that isn't checked spends no rows on guarding against mistakes, so a wrong row can give another message with no warning.
 - The exit code is 1 if the letters don't fit, a checked key would have only the start, a message has a letter that the key lacks, `read` is given a loop that isn't a bracelet, or `repair` finds no repair. It's 2 for a bad argument, colour or key, and 3 if output or help was lost. A closed pipe ends it quietly with 141.

@@ -42,6 +42,13 @@ pub fn Edit.apply(self, rows: [Colour], row: Size) -> List<Colour> {
   }
 }
 
+// Where to make this edit if the same rows are listed in reverse.
+pub fn Edit.mirrored_row(self, row: Size, size: Size) -> Size {
+  proved require @can_be_at(row, size)
+
+  if self is :add(_) { size - row } else { size - 1 - row }
+}
+
 // They're in the order that repairs are listed in.
 pub fn all_edits(colours: Size) -> List<Edit> {
   claim every action: Edit { result.has(action) == action.uses_only(colours) }

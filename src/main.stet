@@ -235,10 +235,12 @@ fn repair(chosen: Key, colours: List<Text>) {
     return
   }
 
-  if bracelet.message_of(chosen, rows.reversed()) is some(other) { warn_of(other) }
+  in_reverse = bracelet.message_of(chosen, rows.reversed())
+  if in_reverse is some(other) { warn_of(other) }
   found = repairs.find(chosen, rows)
   if found.is_empty() {
-    message = "changing, taking out or adding one row can't make this loop read in this direction"
+    tried = if in_reverse is none { "either direction" } else { "this direction" }
+    message = "changing, taking out or adding one row can't make this loop read in {tried}"
     fail Failure { problem: :impossible, message }
   }
 
@@ -249,11 +251,13 @@ fn repair(chosen: Key, colours: List<Text>) {
 
 fn instruction(advised: Repair, palette: Palette) -> Text {
   row = advised.row + 1
-  match advised.action {
+  step = match advised.action {
     :change(colour) => "Change row {row} to {palette.names[colour]}"
     :take_out => "Take out row {row}"
     :add(colour) => "Add {palette.names[colour]} before row {row}"
   }
+
+  if advised.is_backwards { "{step}, and read it backwards" } else { step }
 }
 
 // This comes before the output, since a closed pipe would end the program without it.

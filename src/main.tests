@@ -570,8 +570,15 @@ test "repair lists the first way to get each message" with scenarios {
       == CommandResult { stdout: "Take out row 9: \"HI MA\"\n" }
 
     write_file("key", checked_key.replace("checked\n", ""))
+    stdout = """
+      Add white before row 3: " I"
+      Add red before row 4: "HI"
+      Add white before row 1, and read it backwards: "IA"
+      Add blue before row 8, and read it backwards: "AA"
+
+      """
     expect run_command("repair key red red white red blue white red white")
-      == CommandResult { stdout: "Add white before row 3: \" I\"\nAdd red before row 4: \"HI\"\n" }
+      == CommandResult { stdout }
   })
 }
 
@@ -603,7 +610,8 @@ test "repair warns of a loop that reads in reverse, whatever else it finds" with
   with_key(checked_key, () => {
     expect run_command("repair key w r w w r b b w w b r w w r w b r r w r r")
       == CommandResult { exit_code: 1, stderr: warning("HI MA") + refusal(1, no_repair).stderr }
-    expect run_command("repair key b b b b b b") == refusal(1, no_repair)
+    expect run_command("repair key b b b b b b")
+      == refusal(1, no_repair.replace("this direction", "either direction"))
 
     write_file("key", "colours a b c d\nchecked\nstart a\nX b\nY c\nZ d\n")
     expect run_command("repair key a b") == CommandResult { stdout: "Nothing to repair: \"\"\n" }

@@ -4,11 +4,13 @@ import ./reference/repairs as reference { PlainKey }
 import ./samples { drawn_key, key_of }
 
 fn in_words(repair: Repair) -> Text {
-  match repair.action {
+  step = match repair.action {
     :change(colour) => "change {repair.row} to {colour}"
     :take_out => "take out {repair.row}"
     :add(colour) => "add {colour} before {repair.row}"
   }
+
+  if repair.is_backwards { "{step}, backwards" } else { step }
 }
 
 fn compare(key: Key, model: PlainKey, rows: [Colour]) {

@@ -34,6 +34,8 @@ backwards
 sed 500000p rows | quietly repair key > got
 printf '"%s"\n' "$message" > wanted
 sed -n 's/^Take out row [0-9]*: //p' got | grep -qxFf wanted
+sed 500000p rows | tac | quietly repair key > got
+sed -n 's/^Take out row [0-9]*, and read it backwards: //p' got | grep -qxFf wanted
 
 round_trip red white -n 22 --budget 400000
 round_trip $(seq -f 'c%g' 2048) -n 2 --budget 4000000

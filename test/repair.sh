@@ -21,6 +21,8 @@ for option in '' --checked; do
         printf 'Nothing to repair: "%s"\n' "$(cat said)" | cmp - got
       else
         grep -E '^(Change|Take out|Add) ' got | grep -qF ": \"$message\""
+        tac loop | (ulimit -t 1; exec "$PROGRAM" repair key > got 2> err)
+        grep -qF ", and read it backwards: \"$message\"" got
       fi
     done
   done

@@ -1,16 +1,10 @@
 // Why a bracelet with one slip is always repaired: each slip is undone by an edit that's tried.
 part of repairs
 
-// Says that if this edit gives a message, then that has been found.
-spec fn covers(
-  key: Key,
-  rows: [Colour],
-  found: Map<List<Char>, Repair>,
-  action: Edit,
-  row: Int,
-) -> Bool {
+// Says that if this repair gives a message, then that has been found.
+spec fn covers(key: Key, rows: [Colour], found: Map<List<Char>, Repair>, repair: Repair) -> Bool {
   every message: List<Char> {
-    if is_repair(key, rows, action, row, message) { found.has(message) }
+    if is_repair(key, rows, repair, message) { found.has(message) }
   }
 }
 
@@ -27,20 +21,7 @@ pub proof fn slip_is_repaired(
   require slip.can_be_at(row, rows.size), typed == slip.applied(rows, row)
   claim if find(key, typed) returns found { found.has(message) }
 
-  bracelet.has_only_key_colours(key, rows, message)
-  match slip {
-    :change(_) => { prove Edit.change(rows[row]).applied(typed, row) == rows }
-    :add(_) => { prove Edit.take_out.applied(typed, row) == rows }
-    :take_out => if row < typed.size {
-      prove Edit.add(rows[row]).applied(typed, row) == rows
-      prove is_repair(key, typed, :add(rows[row]), row, message)
-    } else {
-      // The last row is put back before the first, which only moves the cut.
-      prove Edit.add(rows[row]).applied(typed, 0) == bracelet.cut(rows, row)
-      bracelet.another_cut_carries(key, rows, message, row)
-      prove is_repair(key, typed, :add(rows[row]), 0, message)
-    }
-  }
+  slip_is_undone(key, rows, message, slip, row, typed, false)
 }
 
 // So is one that's typed backwards, unless the slip has made another bracelet.
@@ -56,6 +37,61 @@ pub proof fn backward_slip_is_repaired(
   require slip.can_be_at(row, rows.size), typed.reversed() == slip.applied(rows, row)
   require every other: List<Char> { not carries(key, typed.reversed(), other) }
   claim if find(key, typed) returns found { found.has(message) }
+
+  mirrored = if slip is :add(_) { rows.size - row } else { rows.size - 1 - row }
+  reversed_twice(rows)
+  reversed_twice(typed)
+  edit_in_reverse(slip, rows, row, mirrored)
+  slip_is_undone(key, rows.reversed(), message, slip, mirrored, typed, true)
+}
+
+proof fn edit_in_reverse(action: Edit, rows: [Colour], row: Int, mirrored: Int) {
+  require action.can_be_at(row, rows.size)
+  require mirrored == if action is :add(_) { rows.size - row } else { rows.size - 1 - row }
+  claim action.applied(rows.reversed(), mirrored) == action.applied(rows, row).reversed()
+}
+
+proof fn slip_is_undone(
+  key: Key,
+  rows: [Colour],
+  message: [Char],
+  slip: Edit,
+  row: Size,
+  typed: List<Colour>,
+  is_backwards: Bool,
+) {
+  require carries(key, facing(rows, is_backwards), message)
+  require slip.can_be_at(row, rows.size), typed == slip.applied(rows, row)
+  claim any repair: Repair {
+    repair.is_backwards == is_backwards and is_repair(key, typed, repair, message)
+  }
+
+  bracelet.has_only_key_colours(key, facing(rows, is_backwards), message)
+  prove if row < rows.size { rows[row] < key.palette.names.size } by {
+    prove rows[row] == rows.reversed()[rows.size - 1 - row]
+  }
+
+  match slip {
+    :change(_) => {
+      prove Edit.change(rows[row]).applied(typed, row) == rows
+      prove is_repair(key, typed, Repair { row, action: :change(rows[row]), is_backwards }, message)
+    }
+    :add(_) => {
+      prove Edit.take_out.applied(typed, row) == rows
+      prove is_repair(key, typed, Repair { row, action: :take_out, is_backwards }, message)
+    }
+    :take_out => if row < typed.size {
+      prove Edit.add(rows[row]).applied(typed, row) == rows
+      prove is_repair(key, typed, Repair { row, action: :add(rows[row]), is_backwards }, message)
+    } else {
+      // The last row is put back before the first, which only moves the cut.
+      at = if is_backwards and row > 0 { 1 } else { row }
+      prove facing(Edit.add(rows[row]).applied(typed, 0), is_backwards)
+        == bracelet.cut(facing(rows, is_backwards), at)
+      bracelet.another_cut_carries(key, facing(rows, is_backwards), message, at)
+      prove is_repair(key, typed, Repair { row: 0, action: :add(rows[row]), is_backwards }, message)
+    }
+  }
 }
 
 proof fn should_be_key_colour(key: Key, rows: [Colour], row: Int) {

@@ -76,6 +76,10 @@ pub fn PlainKey.repairs(self, rows: [Size]) -> List<(Text, List<Char>)> {
     }
   }
 
+  if @read(rows.reversed()) is none {
+    tries.append(tries.map(((words, edited)) => ("{words}, backwards", edited.reversed())))
+  }
+
   var repairs = List<(Text, List<Char>)>()
   for (words, edited) in tries {
     message = @read(edited) else continue
