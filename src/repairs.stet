@@ -113,6 +113,7 @@ pub fn has_one_wrong_row(key: Key, rows: [Colour]) -> Bool {
   if not is_whole_words(key, rows.size) { return false }
   filter = Sieve.new(key, rows)
   for row in 0..rows.size {
+    if not filter.may_be_wrong(row) { continue }
     for colour in 0..key.palette.names.size {
       invariant every done: Colour {
         if done < colour { not should_be(key, rows, row, done) }

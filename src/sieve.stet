@@ -85,6 +85,72 @@ pub fn Sieve.lets_through(self, action: Edit, row: Size) -> Bool {
   false
 }
 
+// Returns false if no colour for this row can make a bracelet, so that they needn't all be tried.
+pub fn Sieve.may_be_wrong(self, row: Size) -> Bool {
+  require @rows.size >= @key.code.length
+  proved require row < @rows.size
+  claim every colour: Colour {
+    every message: List<Char> {
+      if carries(@key, Edit.change(colour).applied(@rows, row), message) { result }
+    }
+  } by {
+    prove every start in 0..@rows.size {
+      if spells(@key, cut(Edit.change(colour).applied(@rows, row), start), message) { result }
+    } by {
+      edit_mends(self, :change(colour), row, start, message)
+    }
+  }
+
+  for offset in 0..@key.code.length {
+    invariant every colour: Colour {
+      every message: List<Char> {
+        every depth in 0..@rows.size + 1 {
+          if @mends_at(:change(colour), row, depth, message) { depth % @key.code.length >= offset }
+        }
+      }
+    }
+
+    from = @rows.size + row - offset
+    if @has_letters_around(from, from + @key.code.length) { return true }
+  }
+
+  false
+}
+
+// Says whether the loop has all its other letters, if these rows of the ring are one of its words.
+fn Sieve.has_letters_around(self, from: Size, to: Size) -> Bool {
+  claim every word: List<Colour> {
+    every message: List<Char> {
+      every start: Int {
+        if @mends(word, from, to, start, message) { result }
+      }
+    }
+  } by {
+    n = (from - start) / @key.code.length
+    mended_word(self, word, from, to, start, message, n)
+    if n >= 1 { before_mend(self, word, from, to, start, message, n) }
+    if n <= message.size { after_mend(self, word, from, to, start, message, n) }
+  }
+
+  if @has_letters(to, from + @rows.size) { return true }  // They may be the start word.
+  end = @end_of_bracelet(from) else return false
+  to == end or @has_letters(to, end)
+}
+
+// Where a bracelet would end, if the start word and then letters lead up to this row of the ring.
+fn Sieve.end_of_bracelet(self, from: Size) -> Size? {
+  first_letter = @runs[from].from
+  start = first_letter - @key.code.length
+  if start < 0 or @ring[start..first_letter] != @key.start_word() { return none }
+  start + @rows.size
+}
+
+// Says whether these rows of the ring are letters, and then room for any check word.
+fn Sieve.has_letters(self, from: Size, end: Size) -> Bool {
+  letters_end = if @key.is_checked { end - @key.code.length } else { end }
+  from <= letters_end and @runs[letters_end].from == @runs[from].from
+}
+
 // Says whether the loop would be a bracelet with this word in place of these rows of the ring.
 fn Sieve.fits(self, word: [Colour], from: Size, to: Size) -> Bool {
   claim every message: List<Char> {
@@ -100,11 +166,8 @@ fn Sieve.fits(self, word: [Colour], from: Size, to: Size) -> Bool {
 
   if word == @key.start_word() { return @is_ending(to, from + @rows.size, 0) }
 
+  end = @end_of_bracelet(from) else return false
   before = @runs[from]
-  start = before.from - @key.code.length
-  if start < 0 or @ring[start..before.from] != @key.start_word() { return false }
-
-  end = start + @rows.size
   if @key.is_checked and to == end { return word == @key.check_word(before.total) }
   letter = @letters.get(word) else return false
   @is_ending(to, end, before.total + @key.number_of(letter))
@@ -116,8 +179,9 @@ fn Sieve.is_ending(self, from: Size, end: Size, total: Int) -> Bool {
     if @ends(from, end, total, message) { result }
   }
 
-  letters_end = if @key.is_checked { end - @key.code.length } else { end }
-  if letters_end < from or @runs[letters_end].from != @runs[from].from { return false }
+  if not @has_letters(from, end) { return false }
+  if not @key.is_checked { return true }
+  letters_end = end - @key.code.length
   rest = @runs[letters_end].total - @runs[from].total
-  not @key.is_checked or @ring[letters_end..end] == @key.check_word(total + rest)
+  @ring[letters_end..end] == @key.check_word(total + rest)
 }

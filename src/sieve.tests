@@ -17,3 +17,11 @@ test "just the edits that make a bracelet get through" (picks: List<u8>, slip: u
     }
   }
 }
+
+test "only the rows of a spoiled word may be wrong" {
+  key = each(small_key(), checked_key())
+  var rows = bracelet.weave(key, "BA é".char_list())
+  rows[7] = 2
+  filter = Sieve.new(key, rows)
+  for row in 0..rows.size { expect filter.may_be_wrong(row) == (6 <= row < 9) }
+}
