@@ -802,3 +802,32 @@ test "whichever way a slip is typed, repair lists my message, and all its advice
     },
   )
 }
+
+const ten_key = checked_key_of(
+  "red white blue gold pink teal mint navy lime cyan",
+  " ABCDEFGHIJKLMNOPQRSTUVWXYZ.,!?♥",
+  "rg rp rt wr wg wp wt wm wc br bg bp bt bm bc mg mp mt nr ng np nt nm nc lr lg lp lt lm lc cg cp ct",
+)
+
+const doubt =
+  "This could also be a bracelet with one wrong row, typed backwards; try the repair command.\n"
+
+fn ambiguous(reason: Str) -> CommandResult {
+  unreadable("{reason}; a row may be wrong, or the loop may be backwards")
+}
+
+// This is LEO with row 3 wrong, which is also DPF backwards.
+test "a wrong row that makes a bracelet in reverse isn't read without a warning" with scenarios {
+  with_key(ten_key, () => {
+    expect run_command("read key g w p m t w m c g r")
+      == CommandResult { stdout: "DPF\n", stderr: doubt }
+    expect run_command("read key r g c m w t m p w g")
+      == ambiguous("the word that begins at row 3 isn't a letter")
+    expect run_command("repair key g w p m t w m c g r") == CommandResult {
+      stdout: "Nothing to repair: \"DPF\"\nChange row 8 to blue, and read it backwards: \"LEO\"\n",
+    }
+
+    expect run_command("weave key DPF --rows")
+      == CommandResult { stdout: "red gold white pink mint teal white mint cyan gold\n" }
+  })
+}
