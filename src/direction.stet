@@ -9,6 +9,17 @@ pub data Choice { message: List<Char>, is_turned: Bool }
 // The misreading is of the rows as they were typed.
 pub data Refusal { misreading: Misreading, reads_in_reverse: Bool }
 
+// Says that these rows are some bracelet, cut anywhere, with one row in another colour.
+pub spec fn is_spoiled(key: Key, rows: [Colour]) -> Bool {
+  any woven: List<Colour> {
+    any message: List<Char> {
+      any row: Int {
+        carries(key, woven, message) and differ_only_at(woven, rows, row)
+      }
+    }
+  }
+}
+
 // Reads a loop as it was typed, or failing that in reverse.
 pub fn choose(key: Key, rows: [Colour]) -> Choice {
   // A loop that reads as typed is never turned round.

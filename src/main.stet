@@ -7,7 +7,7 @@ import unicode
 import ./bracelet { carries }
 import ./chart
 import ./code { Colour, Length, is_upper_bound }
-import ./direction { Refusal }
+import ./direction { Refusal, is_spoiled }
 import ./families { Families, count_is_upper_bound }
 import ./invisible
 import ./key { Key }
@@ -203,6 +203,15 @@ fn read(chosen: Key, colours: List<Text>) {
         bracelet.message_of(chosen, rows) is none and carries(chosen, rows.reversed(), message)
       } else {
         carries(chosen, rows, message)
+      }
+    }
+  }
+
+  // A checked bracelet with one wrong row gives no message without a warning, either way round.
+  claim before print_message(_) {
+    every load_rows(_, _) returned rows {
+      if chosen.is_checked and (is_spoiled(chosen, rows) or is_spoiled(chosen, rows.reversed())) {
+        warn returned _
       }
     }
   }

@@ -3,6 +3,7 @@ import random
 import unicode
 import server/scenarios { CommandResult, run_command, write_file }
 import ./edits { Edit }
+import ./plain { words_of }
 import ./reference/repairs as reference { PlainKey }
 import ./samples { drawn_key, key_of }
 
@@ -752,10 +753,6 @@ fn run_on(command: Str, rows: [Colour]) -> CommandResult {
   run_command("{command} key", input: rows.map(colour => "c{colour}").join(" "))
 }
 
-fn drawn_message(edit rng: random.Rng, model: PlainKey) -> List<Char> {
-  List.filled_by(rng.below(5), _ => model.letters[rng.below(model.letters.size)])
-}
-
 // Does what a line from repair says, as a knotter would, and returns the rows to read.
 fn followed(advice: Str, typed: [Colour]) -> List<Colour> {
   (step, reversal) = advice.cut(',')
@@ -781,7 +778,7 @@ test "whichever way a slip is typed, repair lists my message, and all its advice
   with_key(
     key_file.format(key_of(model)),
     () => for _ in 0..10 {
-      message = drawn_message(edit rng, model)
+      message = List.filled_by(rng.below(5), _ => model.letters[rng.below(model.letters.size)])
       woven = model.weave(message)
       colour = rng.below(model.colours)
       slip = [Edit.change(colour), :take_out, :add(colour)][rng.below(3)]
@@ -830,4 +827,28 @@ test "a wrong row that makes a bracelet in reverse isn't read without a warning"
     expect run_command("weave key DPF --rows")
       == CommandResult { stdout: "red gold white pink mint teal white mint cyan gold\n" }
   })
+}
+
+test "with a checked key, a wrong row is refused or warned of, whichever way it's typed"
+    with scenarios {
+  // With such short words, a wrong row often makes a bracelet in reverse.
+  (colours, text) = each((4, "10 20 12 30 32"), (4, "1 2 0 3"))
+  model = PlainKey { colours, words: words_of(text), letters: "XYZ".char_list(), is_checked: true }
+  message = List.filled_by(each(0..=3), _ => model.letters[each(0..3)])
+  woven = model.weave(message)
+  with_key(
+    key_file.format(key_of(model)),
+    () => for row in 0..woven.size {
+      for shift in 1..colours {
+        var rows = copy woven
+        rows[row] = (rows[row] + shift) % colours
+        for typed in [copy rows, rows.reversed()] {
+          answer = run_on("read", typed)
+          expect answer.stdout == "" or answer.stderr == doubt
+          expect answer.stderr.contains("; try the repair command")
+          expect run_on("repair", typed).stdout.contains(": \"{key.text_of(message)}\"\n")
+        }
+      }
+    },
+  )
 }
