@@ -4,6 +4,8 @@ import ./code { Colour }
 import ./key { Key }
 import ./repairs
 
+part proofs/direction
+
 pub data Choice { message: List<Char>, is_turned: Bool }
 
 // The misreading is of the rows as they were typed.
@@ -72,4 +74,13 @@ pub fn choose(key: Key, rows: [Colour]) -> Choice {
   }
 
   Choice { message: reading.message, is_turned: false }
+}
+
+// Says whether a loop that reads as typed could also be a checked bracelet with one wrong row,
+// typed backwards.
+pub fn is_doubtful(key: Key, rows: [Colour]) -> Bool {
+  claim result == (key.is_checked and is_spoiled(key, rows.reversed()))
+
+  proof spoiled_has_wrong_row(key, rows.reversed())
+  key.is_checked and repairs.has_one_wrong_row(key, rows.reversed())
 }

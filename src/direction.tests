@@ -17,6 +17,7 @@ test "every short loop is read the way round that the plain version says" {
     for rows in all_words(colours, size) {
       if model.read_either_way(rows) is some((message, is_turned)) {
         expect choose(key, rows) == Choice { message, is_turned }
+        expect is_doubtful(key, rows) == model.is_doubtful(rows)
       } else if model.read(rows.reversed()) is none {
         expect choose(key, rows) fails Refusal { reads_in_reverse: false, .. }
       } else {

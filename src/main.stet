@@ -207,12 +207,13 @@ fn read(chosen: Key, colours: List<Text>) {
     }
   }
 
-  // A checked bracelet with one wrong row gives no message without a warning, either way round.
+  // A checked bracelet with one wrong row gives no message if it's typed as it was woven. If it's
+  // typed backwards there's a warning first, which no other loop gets.
   claim before print_message(_) {
     every load_rows(_, _) returned rows {
-      if chosen.is_checked and (is_spoiled(chosen, rows) or is_spoiled(chosen, rows.reversed())) {
-        warn returned _
-      }
+      not (chosen.is_checked and is_spoiled(chosen, rows))
+        and (warn_of_wrong_row returned _)
+          == (chosen.is_checked and is_spoiled(chosen, rows.reversed()))
     }
   }
 
@@ -222,9 +223,11 @@ fn read(chosen: Key, colours: List<Text>) {
   }
 
   if choice.is_turned {
+    proof direction.bracelet_is_not_spoiled(chosen, rows.reversed(), choice.message)
     tell_of_turn()
   } else {
     warn_of_other_message(chosen, rows, choice.message)
+    if direction.is_doubtful(chosen, rows) { warn_of_wrong_row() }
   }
 
   print_message(choice.message)
@@ -236,11 +239,19 @@ fn tell_of_turn() {
   warn("This loop was typed backwards, so it was read in the other direction.")
 }
 
+fn warn_of_wrong_row() {
+  warn("This could also be a bracelet with one wrong row, typed backwards; try the repair command.")
+}
+
 fn repair(chosen: Key, colours: List<Text>) {
   rows = load_rows(chosen.palette, colours)
   if bracelet.message_of(chosen, rows) is some(message) {
     warn_of_other_message(chosen, rows, message)
     print("Nothing to repair: \"{key.text_of(message)}\"\n")
+    if direction.is_doubtful(chosen, rows) {
+      print_repairs(repairs.find_one_way(chosen, rows, is_backwards: true), chosen.palette)
+    }
+
     return
   }
 
@@ -253,8 +264,12 @@ fn repair(chosen: Key, colours: List<Text>) {
     fail Failure { problem: :impossible, message }
   }
 
+  print_repairs(found, chosen.palette)
+}
+
+fn print_repairs(found: Map<List<Char>, Repair>, palette: Palette) {
   for message, first in found {
-    print("{instruction(first, chosen.palette)}: \"{key.text_of(message)}\"\n")
+    print("{instruction(first, palette)}: \"{key.text_of(message)}\"\n")
   }
 }
 
@@ -290,7 +305,7 @@ fn explain(refused: Refusal, chosen: Key, rows: [Colour]) -> Text {
   }
 
   if not refused.reads_in_reverse { return "{reason}; try the repair command" }
-  "{reason}; try reading it in the other direction"
+  "{reason}; a row may be wrong, or the loop may be backwards; try the repair command"
 }
 
 fn load_rows(palette: Palette, colours: List<Text>) -> List<Colour> {

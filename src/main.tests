@@ -548,15 +548,14 @@ test "whatever stands in the check word's place, the error names it, at any cut"
 // Backwards, each of these loops is the start and then letters.
 test "the other direction needs a right check word too" with scenarios {
   with_key("colours a b c d\nchecked\nstart a\nX b\nY c\nZ d\n", () => {
-    expect run_command("read key a b c") == CommandResult { stdout: "X\n" }
+    expect run_command("read key a b c") == CommandResult { stdout: "X\n", stderr: doubt }
     expect run_command("weave key X --rows") == CommandResult { stdout: "a b c\n" }
     expect run_command("read key a b c d b")
       == CommandResult { stdout: "XYZ\n", stderr: warning("XZY") }
     expect run_command("weave key XYZ --rows").stderr == warning("XZY")
 
     // This is X backwards, but it's also Y or Z with one wrong row.
-    expect run_command("read key a c b")
-      == refusal(1, "{wrong_check}; try reading it in the other direction")
+    expect run_command("read key a c b") == ambiguous(wrong_check)
     expect run_command("read key a b b") == unreadable(wrong_check)
   })
 }
@@ -691,16 +690,17 @@ test "a checked bracelet with one wrong row is refused, even if it reads in reve
   woven = "rrwrrbwwbwwbwwbrrbrrb"
   rows = "{woven[..12]}r{woven[13..]}"
   with_key(checked_key, () => {
-    expect run_command("read key", input: spaced(woven)) == CommandResult { stdout: "HMMMH\n" }
+    expect run_command("read key", input: spaced(woven))
+      == CommandResult { stdout: "HMMMH\n", stderr: doubt }
     for at in 0..rows.size {
       refused = run_command("read key", input: spaced(rows[at..] + rows[..at]))
       row = (12 - at).floor_mod(rows.size) + 1
       reason = "the word that begins at row {row} isn't a letter"
-      expect refused == refusal(1, "{reason}; try reading it in the other direction")
+      expect refused == ambiguous(reason)
     }
 
     expect run_command("read key", input: spaced(key.text_of(rows.char_list().reversed())))
-      == CommandResult { stdout: "HHH M\n" }
+      == CommandResult { stdout: "HHH M\n", stderr: doubt }
   })
 }
 
@@ -851,4 +851,24 @@ test "with a checked key, a wrong row is refused or warned of, whichever way it'
       }
     },
   )
+}
+
+test "repair lists every kind of backward repair for a loop that read warns of" with scenarios {
+  stdout = """
+    Nothing to repair: "X"
+    Add b before row 1, and read it backwards: "XY"
+    Change row 2 to d, and read it backwards: "Y"
+    Add b before row 2, and read it backwards: "YX"
+    Change row 3 to d, and read it backwards: "Z"
+    Take out row 3, and read it backwards: ""
+
+    """
+  with_key("colours a b c d\nchecked\nstart a\nX b\nY c\nZ d\n", () => {
+    expect run_command("repair key a b c") == CommandResult { stdout }
+
+    // A key that isn't checked has no such warning.
+    write_file("key", "colours a b c d\nstart a\nX b\nY c\nZ d\n")
+    expect run_command("read key a b") == CommandResult { stdout: "X\n" }
+    expect run_command("repair key a b") == CommandResult { stdout: "Nothing to repair: \"X\"\n" }
+  })
 }

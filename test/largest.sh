@@ -40,6 +40,10 @@ sed -n 's/^Take out row [0-9]*, and read it backwards: //p' got | grep -qxFf wan
 round_trip red white -n 22 --budget 400000
 round_trip $(seq -f 'c%g' 2048) -n 2 --budget 4000000
 
+# Looking for a wrong row mustn't try every colour in every row, which takes over 30 s.
+round_trip $(seq -f 'c%g' 2048) -n 2 --budget 4000000 --checked
+(ulimit -t 10; quietly read key < rows > got; backwards)
+
 # A message that nearly fills an argument, has to be cleaned, and reads both ways. It's E with a
 # separate accent and then an emoji picker's heart, 14,000 times.
 repeated() { yes "$(printf "$1")" | head -n 14000 | tr -d '\n'; }

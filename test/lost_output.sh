@@ -61,9 +61,11 @@ try 0 'weave checked XYZ'
 try 0 'weave checked XYZ --rows'
 try 0 'repair key r r r b b'
 
-# These loops read as typed, both ways and neither way, and the last isn't a loop.
+# These loops read as typed, do but may be backwards with a wrong row, read both ways, and read
+# neither way. The last isn't a loop.
 for command in read repair; do
   try 0 "$command key r r r b b b r b"
+  try 0 "$command checked a b c"
   try 0 "$command checked a b c d b"
   try 1 "$command key b"
   try 2 "$command key green"

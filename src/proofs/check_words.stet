@@ -10,6 +10,7 @@ pub proof fn wrong_row_is_refused(
   row: Int,
 ) {
   require key.is_checked, carries(key, rows, message), differ_only_at(rows, wrong, row)
+  claim every other: List<Char> { not carries(key, wrong, other) }
   claim message_of(key, wrong) is none
 
   prove every other: List<Char> {

@@ -42,6 +42,11 @@ pub fn PlainKey.read_either_way(self, rows: [Size]) -> (List<Char>, Bool)? {
   if @is_checked and @has_one_wrong_row(rows) { none } else { (backwards, true) }
 }
 
+// Whether a loop that reads as typed needs the warning about a wrong row.
+pub fn PlainKey.is_doubtful(self, rows: [Size]) -> Bool {
+  @is_checked and @has_one_wrong_row(rows.reversed())
+}
+
 pub fn PlainKey.has_one_wrong_row(self, rows: [Size]) -> Bool {
   for row in 0..rows.size {
     for colour in 0..@colours {
