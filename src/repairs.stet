@@ -64,12 +64,6 @@ pub fn find_one_way(key: Key, rows: [Colour], is_backwards: Bool) -> Map<List<Ch
 
   // A row can be added even to a loop that has none.
   for row in 0..max(rows.size, 1) {
-    invariant every done in 0..row {
-      every action in actions {
-        covers(key, rows, found, Repair { row: done, action, is_backwards })
-      }
-    }
-
     for at, action in actions {
       invariant every done in 0..row {
         every other in actions {
@@ -81,10 +75,9 @@ pub fn find_one_way(key: Key, rows: [Colour], is_backwards: Bool) -> Map<List<Ch
         covers(key, rows, found, Repair { row, action: done, is_backwards })
       }
 
+      // Rows are tried in the order that they were typed, whichever way the loop is read.
       place = if is_backwards { action.mirrored_row(row, rows.size) } else { row }
-      prove action.applied(as_read, place) == facing(action.applied(rows, row), is_backwards) by {
-        if is_backwards { edit_in_reverse(action, rows, row, place) }
-      }
+      prove action.applied(as_read, place) == facing(action.applied(rows, row), is_backwards)
 
       if not filter.lets_through(action, place) { continue }
       message = bracelet.message_of(key, action.apply(as_read, place)) else continue

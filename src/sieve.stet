@@ -127,7 +127,6 @@ fn Sieve.has_letters_around(self, from: Size, to: Size) -> Bool {
     }
   } by {
     n = (from - start) / @key.code.length
-    mended_word(self, word, from, to, start, message, n)
     if n >= 1 { before_mend(self, word, from, to, start, message, n) }
     if n <= message.size { after_mend(self, word, from, to, start, message, n) }
   }

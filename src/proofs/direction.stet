@@ -12,8 +12,6 @@ proof fn spoiled_has_wrong_row(key: Key, rows: [Colour]) {
         }
       }
     }
-  } by {
-    repairs.changed_row_is_wrong(key, woven, message, rows, row)
   }
 }
 

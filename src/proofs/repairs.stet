@@ -38,7 +38,7 @@ pub proof fn backward_slip_is_repaired(
   require every other: List<Char> { not carries(key, typed.reversed(), other) }
   claim if find(key, typed) returns found { found.has(message) }
 
-  mirrored = if slip is :add(_) { rows.size - row } else { rows.size - 1 - row }
+  mirrored = slip.mirrored_row(row, rows.size)
   reversed_twice(rows)
   reversed_twice(typed)
   edit_in_reverse(slip, rows, row, mirrored)
@@ -51,6 +51,7 @@ proof fn edit_in_reverse(action: Edit, rows: [Colour], row: Int, mirrored: Int) 
   claim action.applied(rows.reversed(), mirrored) == action.applied(rows, row).reversed()
 }
 
+// Some repair puts the rows back as they were, in the direction that the bracelet reads.
 proof fn slip_is_undone(
   key: Key,
   rows: [Colour],
@@ -67,17 +68,12 @@ proof fn slip_is_undone(
   }
 
   bracelet.has_only_key_colours(key, facing(rows, is_backwards), message)
-  prove if row < rows.size { rows[row] < key.palette.names.size } by {
-    prove rows[row] == rows.reversed()[rows.size - 1 - row]
-  }
 
   match slip {
     :change(_) => {
-      prove Edit.change(rows[row]).applied(typed, row) == rows
       prove is_repair(key, typed, Repair { row, action: :change(rows[row]), is_backwards }, message)
     }
     :add(_) => {
-      prove Edit.take_out.applied(typed, row) == rows
       prove is_repair(key, typed, Repair { row, action: :take_out, is_backwards }, message)
     }
     :take_out => if row < typed.size {
