@@ -1,5 +1,5 @@
 import ./plain { words_of }
-import ./samples { checked_key, small_key }
+import ./samples { small_checked_key, small_key }
 
 fn rows_of(digits: Str) -> List<Colour> { words_of(digits).flat_map(word => word) }
 
@@ -12,7 +12,7 @@ test "a bracelet is the start word and then the letters" {
 type LetterIndex = Size where it < 4
 
 test "a loop that's cut at any row reads the same" (indexes: List<LetterIndex>) {
-  key = each(small_key(), checked_key())
+  key = each(small_key(), small_checked_key())
   message = indexes.map(index => key.letters[index])
   rows = weave(key, message)
   for at in 0..rows.size {
@@ -33,13 +33,13 @@ test "what isn't a bracelet is refused" {
 }
 
 test "a checked key's bracelet ends with its check word" {
-  expect weave(checked_key(), []) == rows_of("001 002")
-  expect weave(checked_key(), "BA é".char_list()) == rows_of("001 101 002 102 112 002")
-  expect weave(checked_key(), "BB".char_list()) == rows_of("001 101 101 202")
+  expect weave(small_checked_key(), []) == rows_of("001 002")
+  expect weave(small_checked_key(), "BA é".char_list()) == rows_of("001 101 002 102 112 002")
+  expect weave(small_checked_key(), "BB".char_list()) == rows_of("001 101 101 202")
 }
 
 test "a check word has to be there and be right, and only it may be spare" {
-  key = checked_key()
+  key = small_checked_key()
   expect read(key, rows_of("001 101 101 202")).message == ['B', 'B']
   expect read(key, rows_of("001 101 101 {each("", "002", "222", "001")}")) fails :wrong_check
   expect read(key, rows_of("001")) fails :wrong_check
@@ -47,7 +47,7 @@ test "a check word has to be there and be right, and only it may be spare" {
 }
 
 test "a checked bracelet with one wrong row is refused" (indexes: List<LetterIndex>, cut_at: u16) {
-  key = checked_key()
+  key = small_checked_key()
   woven = weave(key, indexes.map(index => key.letters[index]))
   at = Int(cut_at) % woven.size
   for row in 0..woven.size {

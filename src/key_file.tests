@@ -1,7 +1,7 @@
 import random
 import ./bracelet
 import ./key { text_of }
-import ./samples { checked_key, small_key }
+import ./samples { small_checked_key, small_key }
 
 const sample = """
   colours red white blue
@@ -108,7 +108,7 @@ test "a checked key says so once, below its colours, and has a word besides the 
 }
 
 test "reordering lines and lettering a spare word change no bracelet" (seed: u32, picks: List<u8>) {
-  key = checked_key()
+  key = small_checked_key()
   text = format(key).replace("spare", each("spare", "Z"))
   var lines = text.lines(), rng = random.new(seed)
   rng.shuffle(edit lines[1..])

@@ -2,10 +2,13 @@
 import random
 import unicode
 import server/scenarios { CommandResult, run_command, write_file }
-import ./edits { Edit }
+import ./command_tests/keys {
+  checked_hi_ma_key, checked_txt, checked_xyz_key, first_three_letters, hi_ma_key, key_text,
+  model_key, ten_txt, three_row_key, tiny_key, xyz_key,
+}
 import ./plain { words_of }
 import ./reference/repairs as reference { PlainKey }
-import ./samples { drawn_key, key_of }
+import ./samples { drawn_key, with_drawn_slip }
 
 fn with_tool(scene: fn()) { with_key(tiny_key, scene) }
 
@@ -20,15 +23,6 @@ fn refusal(exit_code: u8, message: Str) -> CommandResult {
 fn unreadable(reason: Str) -> CommandResult { refusal(1, "{reason}; try the repair command") }
 
 const every_family = "This is the largest possible: it has a word from every family of rotations."
-
-const tiny_key = """
-  colours red blue
-
-  start  red   red   red  blue
-  o      blue  red   red  blue
-  h      blue  blue  red  blue
-
-  """
 
 test "design prints a key, and says what it found on standard error" with scenarios {
   with_tool(() => {
@@ -72,8 +66,7 @@ test "design doesn't take the rest of an unquoted text for colours" with scenari
   with_tool(() => {
     expect run_command("design red white blue -n 4 --letters MEET AT TEN")
       == refusal(2, needs_quotes)
-    expect run_command("design --letters 'HI MA' red white -n 3 blue").stdout
-      == checked_key.replace("checked\n", "")
+    expect run_command("design --letters 'HI MA' red white -n 3 blue").stdout == hi_ma_key
   })
 }
 
@@ -278,32 +271,15 @@ test "a designed key weaves a message that's read back from every cut" with scen
   })
 }
 
-// What `design red white blue -n 3` prints when it gives words to these letters.
-fn key_with(letters: Str) -> Text {
-  words = [
-    "red red white", "red red blue", "white red white", "white red blue", "white white blue",
-    "blue red white", "blue red blue", "blue white blue",
-  ]
-  var meanings = letters.char_list().map(letter => "{letter}")
-  meanings.insert(0, "start")
-  meanings.grow_to(words.size, "spare")
-  lines =
-    List.filled_by(words.size, at => "{meanings[at]} {words[at]}".words().map(cell => copy cell))
-  "colours red white blue\n\n{unicode.format_table(lines, [])}"
-}
-
 fn design_for(text: Str) -> CommandResult {
   run_command("design red white blue -n 3 --letters '{text}'")
 }
 
-const first_three_letters = "red red white red red blue white red white white red blue\n"
-
 test "an emoji picker's heart is one letter" with scenarios {
-  with_tool(() => {
-    write_file("key", key_with("I♥U"))
+  with_key(three_row_key("I♥U"), () => {
     expect run_command("weave key I♥\u{fe0f}U --rows")
       == CommandResult { stdout: first_three_letters }
-    expect design_for("I♥\u{fe0f}U").stdout == key_with("I♥U")
+    expect design_for("I♥\u{fe0f}U").stdout == three_row_key("I♥U")
   })
 }
 
@@ -314,7 +290,7 @@ test "design spends no word on an invisible letter" with scenarios {
   })
 }
 
-// Up to seven of these characters, which is as many as `key_with` has words for.
+// Up to seven of these characters, which is as many as `three_row_key` has words for.
 fn drawn_text(characters: Str, picks: [u8]) -> Text {
   choices = characters.char_list()
   key.text_of(picks.first_items(7).map(pick => choices[Int(pick) % choices.size]))
@@ -323,8 +299,7 @@ fn drawn_text(characters: Str, picks: [u8]) -> Text {
 test "selectors make no difference, wherever they are in a text" (picks: List<u8>) with scenarios {
   typed = drawn_text("\u{fe0f}♥\u{fe0e}Ii1☺", picks)
   bare = typed.replace("\u{fe0e}", "").replace("\u{fe0f}", "")
-  with_tool(() => {
-    write_file("key", key_with("I♥1"))
+  with_key(three_row_key("I♥1"), () => {
     expect run_command("weave key '{typed}'") == run_command("weave key '{bare}'")
     expect design_for(typed) == design_for(bare)
   })
@@ -348,9 +323,8 @@ test "design refuses every other invisible character by its number" with scenari
 test "a key keeps its invisible letters and loose accents" (picks: List<u8>) with scenarios {
   letters = "E\u{308}♥\u{fe0f}\u{3164}\u{212b}\u{344}"
   typed = drawn_text(letters, picks)
-  with_tool(() => {
-    write_file("key", key_with(letters))
-    write_file("digits", key_with("1234567"))
+  with_key(three_row_key(letters), () => {
+    write_file("digits", three_row_key("1234567"))
     rows = run_command("weave key '{typed.replace("E", "e")}' --rows").stdout
     expect rows == run_command("weave digits '{drawn_text("1234567", picks)}' --rows").stdout
     expect run_command("read key", input: rows).stdout == "{typed}\n"
@@ -358,22 +332,20 @@ test "a key keeps its invisible letters and loose accents" (picks: List<u8>) wit
 }
 
 test "a letter that's pasted with a separate accent is one letter" with scenarios {
-  with_tool(() => {
-    write_file("key", key_with("ZO\u{cb}"))
+  with_key(three_row_key("ZO\u{cb}"), () => {
     expect run_command("weave key zoe\u{308} --rows")
       == CommandResult { stdout: first_three_letters }
     expect run_command("weave key zo\u{308}e\u{308}")
       == refusal(1, "the key has no word for \u{f6}")
-    expect design_for("ZOE\u{308}♥\u{fe0f}").stdout == key_with("ZO\u{cb}♥")
+    expect design_for("ZOE\u{308}♥\u{fe0f}").stdout == three_row_key("ZO\u{cb}♥")
 
     // A selector doesn't keep an accent from its letter, but no one character is a Q with this one.
-    expect design_for("E\u{fe0f}\u{308}Q\u{308}").stdout == key_with("\u{cb}Q\u{308}")
+    expect design_for("E\u{fe0f}\u{308}Q\u{308}").stdout == three_row_key("\u{cb}Q\u{308}")
   })
 }
 
 test "a key that has words for an accent and a selector still uses them" with scenarios {
-  with_tool(() => {
-    write_file("key", key_with("E\u{308}♥\u{fe0f}"))
+  with_key(three_row_key("E\u{308}♥\u{fe0f}"), () => {
     expect run_command("weave key E\u{308}♥\u{fe0f} --rows") == CommandResult {
       stdout: "red red white red red blue white red white white red blue white white blue\n",
     }
@@ -383,11 +355,7 @@ test "a key that has words for an accent and a selector still uses them" with sc
 fn warning(other: Str) -> Text { "Read in the other direction, this loop says \"{other}\".\n" }
 
 test "weave and read warn of a loop that says something else the other way round" with scenarios {
-  with_tool(() => {
-    write_file(
-      "key",
-      "colours red white blue gold\n\nstart red red white\nB red red blue\nF red red gold\n",
-    )
+  with_key(key_text("red white blue gold", "rrw rrb rrg", "BF"), () => {
     expect run_command("weave key BFF --rows") == CommandResult {
       stdout: "red red white red red blue red red gold red red gold\n",
       stderr: warning("FFB"),
@@ -432,9 +400,7 @@ test "there's a warning exactly when the other direction gives a different messa
 
   other = plain_reading(words, key.text_of(rows.char_list().reversed()))
   stderr = if other is some(text) and text != message { warning(text) } else { "" }
-  [start, x, y, z] = words.map(word => spaced(word)) else panic("there are four words")
-  with_tool(() => {
-    write_file("key", "colours a b c d\nstart {start}\nX {x}\nY {y}\nZ {z}\n")
+  with_key(key_text("a b c d", words.join(" "), "XYZ"), () => {
     expect run_command("weave key '{message}' --rows")
       == CommandResult { stdout: "{spaced(rows)}\n", stderr }
 
@@ -450,25 +416,24 @@ test "there's a warning exactly when the other direction gives a different messa
 
 fn spaced(rows: Str) -> Text { rows.char_list().map(colour => "{colour}").join(" ") }
 
-const checked_key = """
-  colours red white blue
-  checked
-
-  start  red    red    white
-  H      red    red    blue
-  I      white  red    white
-  space  white  red    blue
-  M      white  white  blue
-  A      blue   red    white
-  spare  blue   red    blue
-  spare  blue   white  blue
-
-  """
-
 test "design --checked adds a line to the key, if there's a word to check with" with scenarios {
+  stdout = """
+    colours red white blue
+    checked
+
+    start  red    red    white
+    H      red    red    blue
+    I      white  red    white
+    space  white  red    blue
+    M      white  white  blue
+    A      blue   red    white
+    spare  blue   red    blue
+    spare  blue   white  blue
+
+    """
   with_tool(() => {
     designed = run_command("design red white blue -n 3 --checked --letters 'HI MA'")
-    expect designed == CommandResult { ..design_for("HI MA"), stdout: checked_key }
+    expect designed == CommandResult { ..design_for("HI MA"), stdout }
     expect run_command("design red blue -n 2 --checked") == CommandResult {
       exit_code: 1,
       stderr: "Found 1 word in 1 choice.\n{every_family}\nbracelet: a checked key needs a word besides the start\n",
@@ -502,15 +467,16 @@ test "the chart labels the check word, and counts its rows" with scenarios {
     Join the last row to the first. Read the loop in the direction that you wove it.
 
     """
-  with_key(checked_key, () => {
+  with_key(checked_hi_ma_key, () => {
     expect run_command("weave key ha") == CommandResult { stdout: chart }
     expect run_command("weave key '' --rows").stdout == "red red white red red blue\n"
   })
 }
 
 test "read leaves out the check word, even after the key has been rearranged" with scenarios {
-  lines =
-    checked_key.replace("spare  blue   red ", "Z      blue   red ").lines().map(line => copy line)
+  lines = checked_hi_ma_key.replace("spare  blue   red ", "Z      blue   red ")
+    .lines()
+    .map(line => copy line)
   with_key((lines[..1] + lines[1..].reversed()).join("\n"), () => {
     expect run_command("read key r w w r b w w b b r w w r w r r w r r b w")
       == CommandResult { stdout: "HI MA\n" }
@@ -520,7 +486,7 @@ test "read leaves out the check word, even after the key has been rearranged" wi
 const wrong_check = "the check word is missing, or doesn't match the letters"
 
 test "read refuses a loop whose check word doesn't match" with scenarios {
-  with_key(checked_key, () => {
+  with_key(checked_hi_ma_key, () => {
     expect run_command("read key w r r b b r w w w b r r") == unreadable(wrong_check)
   })
 }
@@ -530,7 +496,7 @@ test "whatever stands in the check word's place, the error names it, at any cut"
   for _ in 0..each(0..=3) { ending.add(each("r", "w", "b")) }
   rows = "rrwrrbbrw{ending}"
   with_key(
-    checked_key,
+    checked_hi_ma_key,
     () => for at in 0..rows.size {
       answer = run_command("read key", input: spaced(rows[at..] + rows[..at]))
       if ending == "bwb" {
@@ -547,7 +513,7 @@ test "whatever stands in the check word's place, the error names it, at any cut"
 
 // Backwards, each of these loops is the start and then letters.
 test "the other direction needs a right check word too" with scenarios {
-  with_key("colours a b c d\nchecked\nstart a\nX b\nY c\nZ d\n", () => {
+  with_key(checked_xyz_key, () => {
     expect run_command("read key a b c") == CommandResult { stdout: "X\n", stderr: doubt }
     expect run_command("weave key X --rows") == CommandResult { stdout: "a b c\n" }
     expect run_command("read key a b c d b")
@@ -561,7 +527,7 @@ test "the other direction needs a right check word too" with scenarios {
 }
 
 test "repair lists the first way to get each message" with scenarios {
-  with_key(checked_key, () => {
+  with_key(checked_hi_ma_key, () => {
     expect run_command("repair key white red red blue blue red white white white blue red red")
       == CommandResult { stdout: "Change row 5 to white: \"HI\"\nChange row 8 to blue: \"HA\"\n" }
 
@@ -569,7 +535,7 @@ test "repair lists the first way to get each message" with scenarios {
     expect run_command("repair key", input: input)
       == CommandResult { stdout: "Take out row 9: \"HI MA\"\n" }
 
-    write_file("key", checked_key.replace("checked\n", ""))
+    write_file("key", hi_ma_key)
     stdout = """
       Add white before row 3: " I"
       Add red before row 4: "HI"
@@ -584,10 +550,10 @@ test "repair lists the first way to get each message" with scenarios {
 
 test "a row that's missing after the last is before row 1, even if there's no other"
     with scenarios {
-  with_key(checked_key, () => {
+  with_key(checked_hi_ma_key, () => {
     expect run_command("repair key r r w r r")
       == CommandResult { stdout: "Add blue before row 1: \"\"\n" }
-    write_file("key", "colours red blue\nstart blue\n")
+    write_file("key", key_text("red blue", "b", ""))
     expect run_command("repair key", input: "")
       == CommandResult { stdout: "Add blue before row 1: \"\"\n" }
   })
@@ -595,7 +561,7 @@ test "a row that's missing after the last is before row 1, even if there's no ot
 
 test "repair escapes nothing in a message" with scenarios {
   letters = "\"\\\u{fe0f}"
-  with_key(key_with(letters), () => {
+  with_key(three_row_key(letters), () => {
     expect run_command("repair key", input: first_three_letters).stdout
       == "Nothing to repair: \"{letters}\"\n"
     expect run_command("repair key", input: "red {first_three_letters}").stdout
@@ -607,13 +573,13 @@ const no_repair =
   "changing, taking out or adding one row can't make this loop read in this direction"
 
 test "repair warns of a loop that reads in reverse, whatever else it finds" with scenarios {
-  with_key(checked_key, () => {
+  with_key(checked_hi_ma_key, () => {
     expect run_command("repair key w r w w r b b w w b r w w r w b r r w r r")
       == CommandResult { exit_code: 1, stderr: warning("HI MA") + refusal(1, no_repair).stderr }
     expect run_command("repair key b b b b b b")
       == refusal(1, no_repair.replace("this direction", "either direction"))
 
-    write_file("key", "colours a b c d\nchecked\nstart a\nX b\nY c\nZ d\n")
+    write_file("key", checked_xyz_key)
     expect run_command("repair key a b") == CommandResult { stdout: "Nothing to repair: \"\"\n" }
     expect run_command("repair key a b c d b")
       == CommandResult { stdout: "Nothing to repair: \"XYZ\"\n", stderr: warning("XZY") }
@@ -656,10 +622,8 @@ test "read turns round a loop that was typed backwards, and says so" with scenar
 }
 
 test "a loop is turned round at any cut, checked or not, from arguments or input" with scenarios {
-  (text, rows) = each(
-    (checked_key.replace("checked\n", ""), "wrbbwwbrwwrwbrrwrr"),
-    (copy checked_key, "rrwrwwrbbwwbrwwrwbrrw"),
-  )
+  (text, rows) =
+    each((hi_ma_key, "wrbbwwbrwwrwbrrwrr"), (copy checked_hi_ma_key, "rrwrwwrbbwwbrwwrwbrrw"))
   with_key(
     text,
     () => for at in 0..rows.size {
@@ -679,7 +643,7 @@ test "a loop that reads both ways isn't turned round" with scenarios {
 }
 
 test "if a loop reads neither way, the error is about the rows as they were typed" with scenarios {
-  with_key(checked_key, () => {
+  with_key(checked_hi_ma_key, () => {
     expect run_command("read key w r w w r b b w w b r b w r w b r r w r r")
       == unreadable("the word that begins at row 20 isn't a letter")
   })
@@ -689,7 +653,7 @@ test "a checked bracelet with one wrong row is refused, even if it reads in reve
     with scenarios {
   woven = "rrwrrbwwbwwbwwbrrbrrb"
   rows = "{woven[..12]}r{woven[13..]}"
-  with_key(checked_key, () => {
+  with_key(checked_hi_ma_key, () => {
     expect run_command("read key", input: spaced(woven))
       == CommandResult { stdout: "HMMMH\n", stderr: doubt }
     for at in 0..rows.size {
@@ -705,52 +669,27 @@ test "a checked bracelet with one wrong row is refused, even if it reads in reve
 }
 
 test "repair doesn't turn a loop round" with scenarios {
-  with_key(checked_key.replace("checked\n", ""), () => {
+  with_key(hi_ma_key, () => {
     expect run_command("repair key w r b b w w b r w w r w b r r w r r")
       == CommandResult { exit_code: 1, stderr: warning("HI MA") + refusal(1, no_repair).stderr }
   })
 }
 
-// A checked key, from its words. Each colour is given by its first letter.
-fn checked_key_of(colours: Str, letters: Str, words: Str) -> Text {
-  meanings = letters.char_list().map(letter => key.label(letter))
-  var text = "colours {colours}\nchecked\n"
-  for at, word in words.words().list() {
-    meaning = if at == 0 { "start" } else { meanings.get(at - 1) else "spare" }
-    text.add("{meaning} {spaced(word)}\n")
-  }
-
-  text
-}
-
-const readme_words = """
-  rrrg rrwg rrbr rrbw rrbg rwrr rwrg rwwr rwww rwwg rwbr rwbw rwbg rbbr rbbw rbbg wrwg wrbr wrbw
-  wrbg wwbr wwbw wwbg wbbr wbbw wbbg bbbr bbbw bbbg grrg grwg grbr grbw grbg gwrr gwrg gwwr gwww
-  gwwg gwbr gwbw gwbg gwgr gwgg gbrr gbrb gbrg gbwr gbww gbwb gbwg gbbr gbbw gbbg gbgr gbgg ggrg
-  """
-
-// README.md's checked.txt.
-const readme_key = checked_key_of(
-  "red white blue gold",
-  " ABCDEFGHIJKLMNOPQRSTUVWXYZ0123456789.,!?'-&:()♥",
-  readme_words,
-)
-
 test "repair finds a slip in a loop that was typed backwards" with scenarios {
-  with_key(readme_key, () => {
+  with_key(checked_txt, () => {
     expect run_command("repair key g b w r r r w r g r w b g r r r") == CommandResult {
       stdout: "Change row 2 to red: \"DE\"\nChange row 12 to red, and read it backwards: \"ED\"\n",
     }
 
-    write_file("key", checked_key)
+    write_file("key", checked_hi_ma_key)
     expect run_command("repair key w r w w r b b w w b w w r w b r r w r r")
       == CommandResult { stdout: "Add red before row 11, and read it backwards: \"HI MA\"\n" }
   })
 }
 
-// Runs read or repair on these rows, in the colours that `key_of` gives a key.
+// Runs read or repair on these rows, in the colours that `model_key` gives a key.
 fn run_on(command: Str, rows: [Colour]) -> CommandResult {
-  run_command("{command} key", input: rows.map(colour => "c{colour}").join(" "))
+  run_command("{command} key", input: rows.map(colour => "{colour}").join(" "))
 }
 
 // Does what a line from repair says, as a knotter would, and returns the rows to read.
@@ -767,24 +706,17 @@ fn followed(advice: Str, typed: [Colour]) -> List<Colour> {
   if reversal == " and read it backwards" { rows.reversed() } else { rows }
 }
 
-fn number_in(word: Str) -> Size {
-  word.trim_prefix("c").to_int() else panic("it has no number")
-}
+fn number_in(word: Str) -> Size { word.to_int() else panic("it has no number") }
 
 test "whichever way a slip is typed, repair lists my message, and all its advice works" (seed: u32)
     with scenarios {
   var rng = random.new(seed)
   model = drawn_key(edit rng)
   with_key(
-    key_file.format(key_of(model)),
+    model_key(model),
     () => for _ in 0..10 {
       message = List.filled_by(rng.below(5), _ => model.letters[rng.below(model.letters.size)])
-      woven = model.weave(message)
-      colour = rng.below(model.colours)
-      slip = [Edit.change(colour), :take_out, :add(colour)][rng.below(3)]
-      slipped = slip.apply(woven, rng.below(woven.size))
-      at = rng.below(slipped.size + 1)
-      rows = slipped[at..] + slipped[..at]
+      rows = with_drawn_slip(model.weave(message), model.colours, edit rng)
       if model.read(rows) is not none or model.read(rows.reversed()) is not none { continue }
 
       for typed in [copy rows, rows.reversed()] {
@@ -800,12 +732,6 @@ test "whichever way a slip is typed, repair lists my message, and all its advice
   )
 }
 
-const ten_key = checked_key_of(
-  "red white blue gold pink teal mint navy lime cyan",
-  " ABCDEFGHIJKLMNOPQRSTUVWXYZ.,!?♥",
-  "rg rp rt wr wg wp wt wm wc br bg bp bt bm bc mg mp mt nr ng np nt nm nc lr lg lp lt lm lc cg cp ct",
-)
-
 const doubt =
   "This could also be a bracelet with one wrong row, typed backwards; try the repair command.\n"
 
@@ -815,7 +741,7 @@ fn ambiguous(reason: Str) -> CommandResult {
 
 // This is LEO with row 3 wrong, which is also DPF backwards.
 test "a wrong row that makes a bracelet in reverse isn't read without a warning" with scenarios {
-  with_key(ten_key, () => {
+  with_key(ten_txt, () => {
     expect run_command("read key g w p m t w m c g r")
       == CommandResult { stdout: "DPF\n", stderr: doubt }
     expect run_command("read key r g c m w t m p w g")
@@ -837,7 +763,7 @@ test "with a checked key, a wrong row is refused or warned of, whichever way it'
   message = List.filled_by(each(0..=3), _ => model.letters[each(0..3)])
   woven = model.weave(message)
   with_key(
-    key_file.format(key_of(model)),
+    model_key(model),
     () => for row in 0..woven.size {
       for shift in 1..colours {
         var rows = copy woven
@@ -863,11 +789,11 @@ test "repair lists every kind of backward repair for a loop that read warns of" 
     Take out row 3, and read it backwards: ""
 
     """
-  with_key("colours a b c d\nchecked\nstart a\nX b\nY c\nZ d\n", () => {
+  with_key(checked_xyz_key, () => {
     expect run_command("repair key a b c") == CommandResult { stdout }
 
     // A key that isn't checked has no such warning.
-    write_file("key", "colours a b c d\nstart a\nX b\nY c\nZ d\n")
+    write_file("key", xyz_key)
     expect run_command("read key a b") == CommandResult { stdout: "X\n" }
     expect run_command("repair key a b") == CommandResult { stdout: "Nothing to repair: \"X\"\n" }
   })

@@ -1,7 +1,7 @@
 import random
 import ./plain { all_words, words_of }
 import ./reference/repairs as reference { PlainKey }
-import ./samples { drawn_key, key_of }
+import ./samples { drawn_key, key_of, with_drawn_slip }
 
 fn in_words(repair: Repair) -> Text {
   step = match repair.action {
@@ -40,11 +40,7 @@ test "a bracelet with slips is repaired as the plain version says" (seed: u32) {
     var rows = bracelet.weave(key, message)
     expect rows == model.weave(message)
     for slips in 1..=2 {
-      colour = rng.below(model.colours)
-      slip = [Edit.change(colour), :take_out, :add(colour)][rng.below(3)]
-      rows = slip.apply(rows, rng.below(rows.size))
-      at = rng.below(rows.size + 1)
-      rows = rows[at..] + rows[..at]
+      rows = with_drawn_slip(rows, model.colours, edit rng)
       compare(key, model, rows)
       if slips == 1 { expect find(key, rows).has(message) }
       if rows.is_empty() { break }

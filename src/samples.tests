@@ -1,6 +1,8 @@
+// Keys and loops that the tests of several modules share.
 import random
 import sim
-import ./code { Code }
+import ./code { Code, Colour }
+import ./edits { Edit }
 import ./families { Families, FamilyId, WordId }
 import ./key { Key }
 import ./palette { Palette }
@@ -15,11 +17,12 @@ pub fn small_key() -> Key {
 }
 
 // Its words are numbered from 1 for A to 5 for the spare one.
-pub fn checked_key() -> Key {
+pub fn small_checked_key() -> Key {
   key = small_key()
   Key.new(key.palette, key.code, key.letters, is_checked: true)
 }
 
+// The program's own form of a slow model's key.
 pub fn key_of(model: PlainKey) -> Key {
   palette = Palette.new(List.filled_by(model.colours, colour => "c{colour}"))
   Key.new(palette, Code.of(model.words, model.words[0].size), model.letters, model.is_checked)
@@ -32,6 +35,15 @@ pub fn drawn_key(edit rng: random.Rng) -> PlainKey {
   rng.shuffle(edit words)
   letters = key.usual_letters(2 + rng.below(words.size - 1))
   PlainKey { colours, words, letters, is_checked: rng.below(2) == 0 }
+}
+
+// Gives a loop one wrong, missing or extra row, and then cuts it anywhere.
+pub fn with_drawn_slip(rows: [Colour], colours: Size, edit rng: random.Rng) -> List<Colour> {
+  colour = rng.below(colours)
+  slip = [Edit.change(colour), :take_out, :add(colour)][rng.below(3)]
+  slipped = slip.apply(rows, rng.below(rows.size))
+  at = rng.below(slipped.size + 1)
+  slipped[at..] + slipped[..at]
 }
 
 pub fn family_with(families: Families, word: WordId) -> FamilyId {

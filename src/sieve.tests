@@ -1,10 +1,10 @@
 import ./bracelet
 import ./edits { all_edits }
-import ./samples { checked_key, small_key }
+import ./samples { small_checked_key, small_key }
 
 // One that let more through would still give the right repairs, but slowly.
 test "just the edits that make a bracelet get through" (picks: List<u8>, slip: u8, at: u16) {
-  key = each(small_key(), checked_key())
+  key = each(small_key(), small_checked_key())
   message = picks.first_items(8).map(pick => key.letters[Int(pick) % key.letters.size]) + ['A']
   woven = bracelet.weave(key, message)
   actions = all_edits(3)
@@ -19,7 +19,7 @@ test "just the edits that make a bracelet get through" (picks: List<u8>, slip: u
 }
 
 test "only the rows of a spoiled word may be wrong" {
-  key = each(small_key(), checked_key())
+  key = each(small_key(), small_checked_key())
   var rows = bracelet.weave(key, "BA é".char_list())
   rows[7] = 2
   filter = Sieve.new(key, rows)
