@@ -2,6 +2,9 @@
 import random
 import unicode
 import server/scenarios { CommandResult, run_command, write_file }
+import ./command_tests/answers {
+  ambiguous, doubt, refusal, turned_round, unreadable, warning, wrong_check,
+}
 import ./command_tests/keys {
   checked_hi_ma_key, checked_txt, checked_xyz_key, first_three_letters, hi_ma_key, key_text,
   model_key, ten_txt, three_row_key, tiny_key, xyz_key,
@@ -10,108 +13,10 @@ import ./plain { words_of }
 import ./reference/repairs as reference { PlainKey }
 import ./samples { drawn_key, with_drawn_slip }
 
-fn with_tool(scene: fn()) { with_key(tiny_key, scene) }
+pub fn with_tool(scene: fn()) { with_key(tiny_key, scene) }
 
-fn with_key(text: Str, scene: fn()) {
+pub fn with_key(text: Str, scene: fn()) {
   scenarios.run(main, autostart: false, files: [("key", text)], scene)
-}
-
-fn refusal(exit_code: u8, message: Str) -> CommandResult {
-  CommandResult { exit_code, stderr: "bracelet: {message}\n" }
-}
-
-fn unreadable(reason: Str) -> CommandResult { refusal(1, "{reason}; try the repair command") }
-
-const every_family = "This is the largest possible: it has a word from every family of rotations."
-
-test "design prints a key, and says what it found on standard error" with scenarios {
-  with_tool(() => {
-    expect run_command("design red blue -n 4 --letters oho")
-      == CommandResult { stdout: tiny_key, stderr: "Found 3 words in 3 choices.\n{every_family}\n" }
-    expect run_command("design a b c d -n 3").stderr.ends_with(
-      "There's no room for B J K P Q V X Z. Add colours or rows, or choose with --letters.\n"
-    )
-  })
-}
-
-test "design only says largest when it has shown that" with scenarios {
-  with_tool(() => {
-    expect run_command("design a b c d -n 2").stderr
-      .contains("\nThis is the largest possible: the search ruled out every larger code.\n")
-    expect run_command("design a b c d -n 4 --budget 30").stderr
-      == "Found 30 words in 30 choices.\nThe budget ran out. A larger code may exist, with at most 60 words.\n"
-  })
-}
-
-test "design refuses what it can't do" with scenarios {
-  with_tool(() => {
-    expect run_command("design red -n 3")
-      == refusal(2, "at least two colours are needed, with spaces between them")
-    expect run_command("design a b -n 23")
-      == refusal(2, "there are over 4,194,304 possible words: use fewer colours or fewer rows")
-    expect run_command("design a b -n 3 --letters x\u{200b}")
-      == refusal(2, "U+200B can't be a letter, since it can't be printed")
-    expect run_command("design a b -n 0").exit_code == 2
-    expect run_command("design a b -n 3 --budget 0").exit_code == 2
-    expect run_command("design a b -n 3 --letters xy") == CommandResult {
-      exit_code: 1,
-      stderr: "Found 2 words in 2 choices.\n{every_family}\nbracelet: the letters and the start need 3 words, but the code has 2\n",
-    }
-  })
-}
-
-const needs_quotes = "there are colours both before and after --letters TEXT: put the text in quotes if it has spaces, and keep the colours together"
-
-test "design doesn't take the rest of an unquoted text for colours" with scenarios {
-  with_tool(() => {
-    expect run_command("design red white blue -n 4 --letters MEET AT TEN")
-      == refusal(2, needs_quotes)
-    expect run_command("design --letters 'HI MA' red white -n 3 blue").stdout == hi_ma_key
-  })
-}
-
-test "design's arguments may be in any order that doesn't put --letters among the colours"
-    with scenarios {
-  var arguments: List<Text> = ["red", "white", "blue"]
-  place = each(0..=3)
-  arguments.insert(place, each("--letters HI", "--letters=HI"))
-  arguments.insert(each(0..=4), each("-n 3", "--length=3"))
-  arguments.insert(each(0..=5), "--checked")
-  with_tool(() => {
-    expect run_command("design {arguments.join(" ")}")
-      == if place is 0 | 3 {
-        run_command("design red white blue -n 3 --checked --letters HI")
-      } else {
-        refusal(2, needs_quotes)
-      }
-  })
-}
-
-test "the last --letters counts, and what follows -- is a colour" with scenarios {
-  with_tool(() => {
-    expect run_command("design --letters X red white blue -n 3 --letters HI") == design_for("HI")
-    expect run_command("design red --letters X white blue -n 3 --letters HI")
-      == refusal(2, needs_quotes)
-    expect run_command("design red white -n 3 --letters HI -- blue") == refusal(2, needs_quotes)
-    expect run_command("design red -n 3 -- --letters blue").stdout
-      .starts_with("colours red --letters blue\n")
-  })
-}
-
-test "design's help gives its options" with scenarios {
-  stdout = """
-    usage: bracelet design [options] [COLOUR...]
-    search for a large code, and print its key
-      -n, --length ROWS  the number of rows in each word (at least 1) (required)
-      --letters TEXT     give words to the characters of this text, and no others
-      --budget CHOICES   the most choices that the search may try (at least 1) (20000000 by default)
-      --checked          end each bracelet with a word that catches a wrong row
-      -h, --help
-
-    """
-  with_tool(() => {
-    expect run_command("design --help") == CommandResult { stdout }
-  })
 }
 
 test "weave prints a chart, or just the rows" with scenarios {
@@ -271,7 +176,7 @@ test "a designed key weaves a message that's read back from every cut" with scen
   })
 }
 
-fn design_for(text: Str) -> CommandResult {
+pub fn design_for(text: Str) -> CommandResult {
   run_command("design red white blue -n 3 --letters '{text}'")
 }
 
@@ -352,8 +257,6 @@ test "a key that has words for an accent and a selector still uses them" with sc
   })
 }
 
-fn warning(other: Str) -> Text { "Read in the other direction, this loop says \"{other}\".\n" }
-
 test "weave and read warn of a loop that says something else the other way round" with scenarios {
   with_key(key_text("red white blue gold", "rrw rrb rrg", "BF"), () => {
     expect run_command("weave key BFF --rows") == CommandResult {
@@ -416,35 +319,6 @@ test "there's a warning exactly when the other direction gives a different messa
 
 fn spaced(rows: Str) -> Text { rows.char_list().map(colour => "{colour}").join(" ") }
 
-test "design --checked adds a line to the key, if there's a word to check with" with scenarios {
-  stdout = """
-    colours red white blue
-    checked
-
-    start  red    red    white
-    H      red    red    blue
-    I      white  red    white
-    space  white  red    blue
-    M      white  white  blue
-    A      blue   red    white
-    spare  blue   red    blue
-    spare  blue   white  blue
-
-    """
-  with_tool(() => {
-    designed = run_command("design red white blue -n 3 --checked --letters 'HI MA'")
-    expect designed == CommandResult { ..design_for("HI MA"), stdout }
-    expect run_command("design red blue -n 2 --checked") == CommandResult {
-      exit_code: 1,
-      stderr: "Found 1 word in 1 choice.\n{every_family}\nbracelet: a checked key needs a word besides the start\n",
-    }
-
-    write_file("key", run_command("design red blue -n 2").stdout + "checked\n")
-    expect run_command("read key r b")
-      == refusal(2, "key: a checked key needs a word besides the start")
-  })
-}
-
 test "the chart labels the check word, and counts its rows" with scenarios {
   chart = """
     "HA" in 12 rows
@@ -482,8 +356,6 @@ test "read leaves out the check word, even after the key has been rearranged" wi
       == CommandResult { stdout: "HI MA\n" }
   })
 }
-
-const wrong_check = "the check word is missing, or doesn't match the letters"
 
 test "read refuses a loop whose check word doesn't match" with scenarios {
   with_key(checked_hi_ma_key, () => {
@@ -602,13 +474,6 @@ test "repair refuses bad input as read does" with scenarios {
     refused = run_command("repair {arguments}")
     expect refused.exit_code == 2 and refused == run_command("read {arguments}")
   })
-}
-
-fn turned_round(message: Str) -> CommandResult {
-  CommandResult {
-    stdout: "{message}\n",
-    stderr: "This loop was typed backwards, so it was read in the other direction.\n",
-  }
 }
 
 test "read turns round a loop that was typed backwards, and says so" with scenarios {
@@ -730,13 +595,6 @@ test "whichever way a slip is typed, repair lists my message, and all its advice
       }
     },
   )
-}
-
-const doubt =
-  "This could also be a bracelet with one wrong row, typed backwards; try the repair command.\n"
-
-fn ambiguous(reason: Str) -> CommandResult {
-  unreadable("{reason}; a row may be wrong, or the loop may be backwards")
 }
 
 // This is LEO with row 3 wrong, which is also DPF backwards.
