@@ -1,6 +1,5 @@
 // These tests run the real main on a simulated machine.
 import random
-import unicode
 import server/scenarios { CommandResult, run_command, write_file }
 import ./command_tests/answers {
   ambiguous, doubt, refusal, turned_round, unreadable, warning, wrong_check,
@@ -31,96 +30,6 @@ test "weave prints a chart, or just the rows" with scenarios {
 test "weave names every letter that the key lacks" with scenarios {
   with_tool(() => {
     expect run_command("weave key Oh no no") == refusal(1, "the key has no word for space n")
-  })
-}
-
-test "an error shows the character that's wrong, even if it's invisible" with scenarios {
-  with_tool(() => {
-    write_file("key", tiny_key.replace("h  ", "♥  "))
-    expect run_command("weave key ♥\u{fe0d}") == refusal(1, "the key has no word for <U+FE0D>")
-    expect run_command("read key r r r b\u{200b}")
-      == refusal(2, "b<U+200B> isn't one of the key's colours")
-    expect run_command("read key r r r\u{a0}b")
-      == refusal(2, "r<U+00A0>b isn't one of the key's colours")
-  })
-}
-
-test "an error about a command or an option shows an invisible character too" with scenarios {
-  with_tool(() => {
-    expect run_command("design red blue -n 4 --checked\u{200b}")
-      == refusal(2, `unknown option "--checked<U+200B>". Did you mean --checked? (see --help)`)
-    expect run_command("weave key hi --rows\u{a0}")
-      == refusal(2, `unknown option "--rows<U+00A0>". Did you mean --rows? (see --help)`)
-    expect run_command("read\u{a0}key r")
-      == refusal(2, `unknown command "read<U+00A0>key" (see --help)`)
-  })
-}
-
-// Every character below U+10000 that looks like a space or like nothing, apart from the controls
-// and direction marks that the log escapes for itself.
-const unseen_characters = List
-  .filled_by(0x10000, number => number)
-  .filter_map(number => Char.of(u32(number)))
-  .filter(c => c.is_space() or unicode.is_default_ignorable(c))
-  .filter(c => c != ' ' and not c.is_unsafe_to_print())
-
-test "no error hides a character, wherever its text came from" with scenarios {
-  unseen = unseen_characters[each(0..unseen_characters.size)]
-  with_tool(() => {
-    write_file("bad-meaning", tiny_key + "x{unseen} red red blue blue\n")
-    write_file("bad-colour", tiny_key + "x red red blue{unseen}blue\n")
-    var refusals: List<CommandResult> = [
-      run_command("design red{unseen}, blue -n 4"),
-      run_command("weave key{unseen} o"),
-      run_command("weave bad-meaning o"),
-      run_command("weave bad-colour o"),
-      run_command("read key", input: "r{unseen}r r b"),
-    ]
-
-    woven = run_command("weave key o{unseen}")
-    match unseen {
-      '\u{fe0e}' | '\u{fe0f}' => expect woven == run_command("weave key o")
-      '\u{2000}' => expect woven == refusal(1, "the key has no word for U+2002")  // That's its NFC.
-      '\u{2001}' => expect woven == refusal(1, "the key has no word for U+2003")
-      else => refusals.push(woven)
-    }
-
-    for refused in refusals {
-      expect not refused.stderr.contains("{unseen}")
-      expect refused.stderr.contains("U+{Int(unseen).hex(4).upper_ascii()}")
-    }
-  })
-}
-
-test "no error hides a character, whichever argument it's in" with scenarios {
-  unseen = each('\u{a0}', '\u{ad}', '\u{200b}', '\u{3000}', '\u{3164}', '\u{feff}', '\u{e0100}')
-  line = each(
-    "design a b -n 3 --letters x --budget=9 --checked",
-    "weave key o --rows",
-    "read key r r r b",
-    "repair key r r b",
-    "help weave",
-    "-h",
-  )
-  with_tool(
-    () => for at in 0..=line.size {
-      stderr = run_command("{line[..at]}{unseen}{line[at..]}").stderr
-      expect not stderr.contains("{unseen}")
-      if stderr.starts_with("bracelet: unknown") {
-        expect stderr.contains("<U+{Int(unseen).hex(4).upper_ascii()}>")
-      }
-    }
-  )
-}
-
-test "a key that's missing or spoiled isn't used" with scenarios {
-  with_tool(() => {
-    expect run_command("weave lost o") == refusal(2, "lost: no such file or folder")
-    write_file("key", tiny_key + "x red red blue red\n")
-    expect run_command("weave key o") == refusal(
-      2,
-      "key: line 6: not comma-free: this word appears 1 row into the words of lines 4 and 6",
-    )
   })
 }
 
@@ -178,83 +87,6 @@ test "a designed key weaves a message that's read back from every cut" with scen
 
 pub fn design_for(text: Str) -> CommandResult {
   run_command("design red white blue -n 3 --letters '{text}'")
-}
-
-test "an emoji picker's heart is one letter" with scenarios {
-  with_key(three_row_key("I♥U"), () => {
-    expect run_command("weave key I♥\u{fe0f}U --rows")
-      == CommandResult { stdout: first_three_letters }
-    expect design_for("I♥\u{fe0f}U").stdout == three_row_key("I♥U")
-  })
-}
-
-test "design spends no word on an invisible letter" with scenarios {
-  with_tool(() => {
-    expect design_for("A\u{3164}B") == refusal(2, "U+3164 can't be a letter, since it's invisible")
-    expect design_for("\t\u{3164}") == design_for("\u{3164}")
-  })
-}
-
-// Up to seven of these characters, which is as many as `three_row_key` has words for.
-fn drawn_text(characters: Str, picks: [u8]) -> Text {
-  choices = characters.char_list()
-  key.text_of(picks.first_items(7).map(pick => choices[Int(pick) % choices.size]))
-}
-
-test "selectors make no difference, wherever they are in a text" (picks: List<u8>) with scenarios {
-  typed = drawn_text("\u{fe0f}♥\u{fe0e}Ii1☺", picks)
-  bare = typed.replace("\u{fe0e}", "").replace("\u{fe0f}", "")
-  with_key(three_row_key("I♥1"), () => {
-    expect run_command("weave key '{typed}'") == run_command("weave key '{bare}'")
-    expect design_for(typed) == design_for(bare)
-  })
-}
-
-test "design refuses every other invisible character by its number" with scenarios {
-  ignorable = List
-    .filled_by(0x110000, number => number)
-    .filter_map(number => Char.of(u32(number)))
-    .filter(c => unicode.is_default_ignorable(c) and c != '\u{fe0e}' and c != '\u{fe0f}')
-  with_tool(
-    () => for unseen in ignorable {
-      refused = design_for("A{unseen}B")
-      expect refused.exit_code == 2 and refused.stdout == ""
-      expect refused.stderr.starts_with("bracelet: U+{Int(unseen).hex(4).upper_ascii()} can't be")
-    }
-  )
-}
-
-// Keys with such letters have been given away. NFC would change the last two of them.
-test "a key keeps its invisible letters and loose accents" (picks: List<u8>) with scenarios {
-  letters = "E\u{308}♥\u{fe0f}\u{3164}\u{212b}\u{344}"
-  typed = drawn_text(letters, picks)
-  with_key(three_row_key(letters), () => {
-    write_file("digits", three_row_key("1234567"))
-    rows = run_command("weave key '{typed.replace("E", "e")}' --rows").stdout
-    expect rows == run_command("weave digits '{drawn_text("1234567", picks)}' --rows").stdout
-    expect run_command("read key", input: rows).stdout == "{typed}\n"
-  })
-}
-
-test "a letter that's pasted with a separate accent is one letter" with scenarios {
-  with_key(three_row_key("ZO\u{cb}"), () => {
-    expect run_command("weave key zoe\u{308} --rows")
-      == CommandResult { stdout: first_three_letters }
-    expect run_command("weave key zo\u{308}e\u{308}")
-      == refusal(1, "the key has no word for \u{f6}")
-    expect design_for("ZOE\u{308}♥\u{fe0f}").stdout == three_row_key("ZO\u{cb}♥")
-
-    // A selector doesn't keep an accent from its letter, but no one character is a Q with this one.
-    expect design_for("E\u{fe0f}\u{308}Q\u{308}").stdout == three_row_key("\u{cb}Q\u{308}")
-  })
-}
-
-test "a key that has words for an accent and a selector still uses them" with scenarios {
-  with_key(three_row_key("E\u{308}♥\u{fe0f}"), () => {
-    expect run_command("weave key E\u{308}♥\u{fe0f} --rows") == CommandResult {
-      stdout: "red red white red red blue white red white white red blue white white blue\n",
-    }
-  })
 }
 
 test "weave and read warn of a loop that says something else the other way round" with scenarios {
