@@ -1,5 +1,5 @@
 import server/scenarios { CommandResult, run_command, write_file }
-import ../main { design_for, with_tool }
+import ../main { design_for, with_tiny_key }
 import ./answers { refusal }
 import ./keys { hi_ma_key, tiny_key }
 
@@ -8,7 +8,7 @@ const every_family = "This is the largest possible: it has a word from every fam
 const needs_quotes = "there are colours both before and after --letters TEXT: put the text in quotes if it has spaces, and keep the colours together"
 
 test "design prints a key, and says what it found on standard error" with scenarios {
-  with_tool(() => {
+  with_tiny_key(() => {
     expect run_command("design red blue -n 4 --letters oho")
       == CommandResult { stdout: tiny_key, stderr: "Found 3 words in 3 choices.\n{every_family}\n" }
     expect run_command("design a b c d -n 3").stderr.ends_with(
@@ -18,7 +18,7 @@ test "design prints a key, and says what it found on standard error" with scenar
 }
 
 test "design only says largest when it has shown that" with scenarios {
-  with_tool(() => {
+  with_tiny_key(() => {
     expect run_command("design a b c d -n 2").stderr
       .contains("\nThis is the largest possible: the search ruled out every larger code.\n")
     expect run_command("design a b c d -n 4 --budget 30").stderr
@@ -27,7 +27,7 @@ test "design only says largest when it has shown that" with scenarios {
 }
 
 test "design refuses what it can't do" with scenarios {
-  with_tool(() => {
+  with_tiny_key(() => {
     expect run_command("design red -n 3")
       == refusal(2, "at least two colours are needed, with spaces between them")
     expect run_command("design a b -n 23")
@@ -58,7 +58,7 @@ test "design --checked adds a line to the key, if there's a word to check with" 
     spare  blue   white  blue
 
     """
-  with_tool(() => {
+  with_tiny_key(() => {
     designed = run_command("design red white blue -n 3 --checked --letters 'HI MA'")
     expect designed == CommandResult { ..design_for("HI MA"), stdout }
     expect run_command("design red blue -n 2 --checked") == CommandResult {
@@ -73,7 +73,7 @@ test "design --checked adds a line to the key, if there's a word to check with" 
 }
 
 test "design doesn't take the rest of an unquoted text for colours" with scenarios {
-  with_tool(() => {
+  with_tiny_key(() => {
     expect run_command("design red white blue -n 4 --letters MEET AT TEN")
       == refusal(2, needs_quotes)
     expect run_command("design --letters 'HI MA' red white -n 3 blue").stdout == hi_ma_key
@@ -87,7 +87,7 @@ test "design's arguments may be in any order that doesn't put --letters among th
   arguments.insert(place, each("--letters HI", "--letters=HI"))
   arguments.insert(each(0..=4), each("-n 3", "--length=3"))
   arguments.insert(each(0..=5), "--checked")
-  with_tool(() => {
+  with_tiny_key(() => {
     expect run_command("design {arguments.join(" ")}")
       == if place is 0 | 3 {
         run_command("design red white blue -n 3 --checked --letters HI")
@@ -98,7 +98,7 @@ test "design's arguments may be in any order that doesn't put --letters among th
 }
 
 test "the last --letters counts, and what follows -- is a colour" with scenarios {
-  with_tool(() => {
+  with_tiny_key(() => {
     expect run_command("design --letters X red white blue -n 3 --letters HI") == design_for("HI")
     expect run_command("design red --letters X white blue -n 3 --letters HI")
       == refusal(2, needs_quotes)
@@ -119,7 +119,7 @@ test "design's help gives its options" with scenarios {
       -h, --help
 
     """
-  with_tool(() => {
+  with_tiny_key(() => {
     expect run_command("design --help") == CommandResult { stdout }
   })
 }

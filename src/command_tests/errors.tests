@@ -1,12 +1,12 @@
 // The errors that all the commands share.
 import unicode
 import server/scenarios { CommandResult, run_command, write_file }
-import ../main { with_tool }
+import ../main { with_tiny_key }
 import ./answers { refusal }
 import ./keys { tiny_key }
 
 test "a key that's missing or spoiled isn't used" with scenarios {
-  with_tool(() => {
+  with_tiny_key(() => {
     expect run_command("weave lost o") == refusal(2, "lost: no such file or folder")
     write_file("key", tiny_key + "x red red blue red\n")
     expect run_command("weave key o") == refusal(
@@ -17,7 +17,7 @@ test "a key that's missing or spoiled isn't used" with scenarios {
 }
 
 test "an error shows the character that's wrong, even if it's invisible" with scenarios {
-  with_tool(() => {
+  with_tiny_key(() => {
     write_file("key", tiny_key.replace("h  ", "♥  "))
     expect run_command("weave key ♥\u{fe0d}") == refusal(1, "the key has no word for <U+FE0D>")
     expect run_command("read key r r r b\u{200b}")
@@ -28,7 +28,7 @@ test "an error shows the character that's wrong, even if it's invisible" with sc
 }
 
 test "an error about a command or an option shows an invisible character too" with scenarios {
-  with_tool(() => {
+  with_tiny_key(() => {
     expect run_command("design red blue -n 4 --checked\u{200b}")
       == refusal(2, `unknown option "--checked<U+200B>". Did you mean --checked? (see --help)`)
     expect run_command("weave key hi --rows\u{a0}")
@@ -48,7 +48,7 @@ const unseen_characters = List
 
 test "no error hides a character, wherever its text came from" with scenarios {
   unseen = unseen_characters[each(0..unseen_characters.size)]
-  with_tool(() => {
+  with_tiny_key(() => {
     write_file("bad-meaning", tiny_key + "x{unseen} red red blue blue\n")
     write_file("bad-colour", tiny_key + "x red red blue{unseen}blue\n")
     var refusals: List<CommandResult> = [
@@ -84,7 +84,7 @@ test "no error hides a character, whichever argument it's in" with scenarios {
     "help weave",
     "-h",
   )
-  with_tool(
+  with_tiny_key(
     () => for at in 0..=line.size {
       stderr = run_command("{line[..at]}{unseen}{line[at..]}").stderr
       expect not stderr.contains("{unseen}")

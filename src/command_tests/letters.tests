@@ -2,7 +2,7 @@
 import unicode
 import server/scenarios { CommandResult, run_command, write_file }
 import ../key
-import ../main { design_for, with_key, with_tool }
+import ../main { design_for, with_key, with_tiny_key }
 import ./answers { refusal }
 import ./keys { first_three_letters, three_row_key }
 
@@ -43,7 +43,7 @@ test "a letter that's pasted with a separate accent is one letter" with scenario
 }
 
 test "design spends no word on an invisible letter" with scenarios {
-  with_tool(() => {
+  with_tiny_key(() => {
     expect design_for("A\u{3164}B") == refusal(2, "U+3164 can't be a letter, since it's invisible")
     expect design_for("\t\u{3164}") == design_for("\u{3164}")
   })
@@ -54,7 +54,7 @@ test "design refuses every other invisible character by its number" with scenari
     .filled_by(0x110000, number => number)
     .filter_map(number => Char.of(u32(number)))
     .filter(c => unicode.is_default_ignorable(c) and c != '\u{fe0e}' and c != '\u{fe0f}')
-  with_tool(
+  with_tiny_key(
     () => for unseen in ignorable {
       refused = design_for("A{unseen}B")
       expect refused.exit_code == 2 and refused.stdout == ""

@@ -1,11 +1,11 @@
 // Reading a loop in the direction that it was woven. backwards.tests has the other direction.
 import server/scenarios { CommandResult, run_command, write_file }
-import ../main { spaced, with_key, with_tool }
+import ../main { spaced, with_key, with_tiny_key }
 import ./answers { refusal, unreadable, wrong_check }
 import ./keys { checked_hi_ma_key, tiny_key }
 
 test "read takes colours from its arguments or its input" with scenarios {
-  with_tool(() => {
+  with_tiny_key(() => {
     expect run_command("read key r b r r r b b r") == CommandResult { stdout: "o\n" }
     expect run_command("read key", input: "Red, red, red, blue\nblue, blue, red, blue\n")
       == CommandResult { stdout: "h\n" }
@@ -13,7 +13,7 @@ test "read takes colours from its arguments or its input" with scenarios {
 }
 
 test "a designed key weaves a message that's read back from every cut" with scenarios {
-  with_tool(() => {
+  with_tiny_key(() => {
     write_file("key", run_command("design red white blue -n 4").stdout)
     rows = run_command("weave key hello world --rows").stdout.words().map(name => copy name)
     expect rows.size == 48
@@ -25,7 +25,7 @@ test "a designed key weaves a message that's read back from every cut" with scen
 }
 
 test "a pattern may begin with a byte-order mark, as a key may" with scenarios {
-  with_tool(() => {
+  with_tiny_key(() => {
     expect run_command("read key", input: "\u{feff}red red red blue\r\nblue red red blue\r\n")
       == CommandResult { stdout: "o\n" }
   })
@@ -39,14 +39,14 @@ fn as_saved(text: Str) -> Text {
 
 test "it makes no difference how an editor saved the key or the pattern" with scenarios {
   (saved_key, pattern) = (as_saved(tiny_key), as_saved("red blue\nblue red red blue\nred red"))
-  with_tool(() => {
+  with_tiny_key(() => {
     write_file("key", saved_key)
     expect run_command("read key", input: pattern) == CommandResult { stdout: "o\n" }
   })
 }
 
 test "read says why a pattern isn't a bracelet" with scenarios {
-  with_tool(() => {
+  with_tiny_key(() => {
     expect run_command("read key r r r green") == refusal(2, "green isn't one of the key's colours")
     expect run_command("read key r r r b b")
       == unreadable("each word has 4 rows, but the loop has 5")

@@ -2,7 +2,7 @@ import random
 import server/scenarios { CommandResult, run_command, write_file }
 import ../code { Colour }
 import ../key
-import ../main { run_on, with_key, with_tool }
+import ../main { run_on, with_key, with_tiny_key }
 import ../samples { drawn_key, with_drawn_slip }
 import ./answers { refusal, warning }
 import ./keys {
@@ -58,7 +58,7 @@ test "repair escapes nothing in a message" with scenarios {
 
 test "repair refuses bad input as read does" with scenarios {
   arguments = each("key r green", "lost r b")
-  with_tool(() => {
+  with_tiny_key(() => {
     refused = run_command("repair {arguments}")
     expect refused.exit_code == 2 and refused == run_command("read {arguments}")
   })

@@ -1,10 +1,10 @@
 import server/scenarios { CommandResult, run_command }
-import ../main { with_key, with_tool }
+import ../main { with_key, with_tiny_key }
 import ./answers { refusal }
 import ./keys { checked_hi_ma_key }
 
 test "weave prints a chart, or just the rows" with scenarios {
-  with_tool(() => {
+  with_tiny_key(() => {
     expect run_command("weave key Oh").stdout
       .starts_with("\"oh\" in 12 rows\n\n 1  ●●●●●●  red   ┐ start\n")
     expect run_command("weave key o --rows")
@@ -13,7 +13,7 @@ test "weave prints a chart, or just the rows" with scenarios {
 }
 
 test "weave names every letter that the key lacks" with scenarios {
-  with_tool(() => {
+  with_tiny_key(() => {
     expect run_command("weave key Oh no no") == refusal(1, "the key has no word for space n")
   })
 }
