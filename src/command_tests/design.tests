@@ -1,7 +1,7 @@
 import server/scenarios { CommandResult, run_command, write_file }
 import ../main { design_for, with_tiny_key }
 import ./answers { refusal }
-import ./keys { hi_ma_key, tiny_key }
+import ./keys { commonest_letters_key, hi_ma_key, key_text, tiny_key }
 
 const every_family = "This is the largest possible: it has a word from every family of rotations."
 
@@ -23,6 +23,25 @@ test "design only says largest when it has shown that" with scenarios {
       .contains("\nThis is the largest possible: the search ruled out every larger code.\n")
     expect run_command("design a b c d -n 4 --budget 30").stderr
       == "Found 30 words in 30 choices.\nThe budget ran out. A larger code may exist, with at most 60 words.\n"
+  })
+}
+
+test "each verdict comes with its key" with scenarios {
+  with_tiny_key(() => {
+    expect run_command("design red white blue -n 3") == CommandResult {
+      stdout: commonest_letters_key,
+      stderr: "Found 8 words in 8 choices.\n{every_family}\nThere's no room for B C D F G H J K L M P Q R S U V W X Y Z. Add colours or rows, or choose with --letters.\n",
+    }
+
+    expect run_command("design red white blue gold -n 2 --letters LOVE") == CommandResult {
+      stdout: key_text("red white blue gold", "rw rb rg wb wg", "LOVE"),
+      stderr: "Found 5 words in 242 choices.\nThis is the largest possible: the search ruled out every larger code.\n",
+    }
+
+    expect run_command("design red white blue gold -n 4 --budget 6 --letters HI") == CommandResult {
+      stdout: key_text("red white blue gold", "rrrw rrrb rrrg wrrw brrw grrw", "HI"),
+      stderr: "Found 6 words in 6 choices.\nThe budget ran out. A larger code may exist, with at most 60 words.\n",
+    }
   })
 }
 

@@ -3,7 +3,7 @@ import unicode
 import server/scenarios { CommandResult, run_command, write_file }
 import ../main { with_tiny_key }
 import ./answers { refusal }
-import ./keys { tiny_key }
+import ./keys { commonest_letters_key, tiny_key }
 
 test "a key that's missing or spoiled isn't used" with scenarios {
   with_tiny_key(() => {
@@ -12,6 +12,12 @@ test "a key that's missing or spoiled isn't used" with scenarios {
     expect run_command("weave key o") == refusal(
       2,
       "key: line 6: not comma-free: this word appears 1 row into the words of lines 4 and 6",
+    )
+
+    write_file("key", commonest_letters_key.replace("blue   white  blue", "red    white  red"))
+    expect run_command("weave key TEA --rows") == refusal(
+      2,
+      "key: line 5: not comma-free: this word appears 1 row into the words of lines 10 and 7",
     )
   })
 }

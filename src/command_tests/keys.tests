@@ -38,6 +38,9 @@ pub fn three_row_key(letters: Str, is_checked: Bool = false) -> Text {
 // The bracelet of such a key's first three letters, if it isn't checked.
 pub const first_three_letters = "red red white red red blue white red white white red blue\n"
 
+// These are the letters that it gives them without --letters.
+pub const commonest_letters_key = three_row_key(" AEINOT")
+
 pub const hi_ma_key = three_row_key("HI MA")
 pub const checked_hi_ma_key = three_row_key("HI MA", is_checked: true)
 

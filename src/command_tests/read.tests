@@ -2,7 +2,7 @@
 import server/scenarios { CommandResult, run_command, write_file }
 import ../main { spaced, with_key, with_tiny_key }
 import ./answers { refusal, unreadable, wrong_check }
-import ./keys { checked_hi_ma_key, tiny_key }
+import ./keys { checked_hi_ma_key, checked_txt, key_text, tiny_key }
 
 test "read takes colours from its arguments or its input" with scenarios {
   with_tiny_key(() => {
@@ -42,6 +42,13 @@ test "it makes no difference how an editor saved the key or the pattern" with sc
   with_tiny_key(() => {
     write_file("key", saved_key)
     expect run_command("read key", input: pattern) == CommandResult { stdout: "o\n" }
+  })
+}
+
+test "a short name has to fit just one colour" with scenarios {
+  with_key("colours red blue black\n\nstart red red blue\nA red red black\n", () => {
+    expect run_command("read key r r bl")
+      == refusal(2, "bl could be more than one of the key's colours")
   })
 }
 
@@ -90,4 +97,38 @@ test "whatever stands in the check word's place, the error names it, at any cut"
       }
     },
   )
+}
+
+// README.md warns of the slips below, which a check word doesn't catch.
+
+test "a check word doesn't count the letter whose word is last in dictionary order" with scenarios {
+  words =
+    "rrrw rrrb wrrw wrrb wwrw wwrb wbrb brrw brrb brwr brww brwb bwrw bwrb bwww bwwb bbrb bbwb"
+  text = key_text("red white blue", words, " ACDEFHILMNORSTUW", is_checked: true)
+  with_key(text, () => {
+    expect run_command("design red white blue -n 4 --checked").stdout == text
+    expect run_command("read key r r r w b r w b b w r w b b w b b r r w")
+      == CommandResult { stdout: "NOW\n" }
+    expect run_command("read key r r r w b r w b b w r w b r r w")
+      == CommandResult { stdout: "NO\n" }
+  })
+}
+
+test "a check word misses swapped letters" with scenarios {
+  with_key(checked_txt, () => {
+    expect run_command("read key r r r g r w b r r w w g w w b r")
+      == CommandResult { stdout: "IH\n" }
+  })
+}
+
+test "a checked key that has lost a line still loads" with scenarios {
+  with_key(checked_txt, () => {
+    best_friends = run_command("weave key best friends --rows").stdout
+    hi = run_command("weave key hi --rows").stdout
+    lines = checked_txt.lines()
+    write_file("key", lines[..lines.size - 1].join("\n"))
+    expect run_command("read key", input: best_friends) == unreadable(wrong_check)
+    write_file("key", checked_txt.replace("checked\n", ""))
+    expect run_command("read key", input: hi) == CommandResult { stdout: "HIS\n" }
+  })
 }

@@ -6,12 +6,13 @@ import ../main { run_on, with_key, with_tiny_key }
 import ../samples { drawn_key, with_drawn_slip }
 import ./answers { refusal, warning }
 import ./keys {
-  checked_hi_ma_key, checked_txt, checked_xyz_key, first_three_letters, hi_ma_key, key_text,
-  model_key, three_row_key, xyz_key,
+  checked_hi_ma_key, checked_txt, checked_xyz_key, commonest_letters_key, first_three_letters,
+  hi_ma_key, key_text, model_key, three_row_key, xyz_key,
 }
 
-const no_repair =
-  "changing, taking out or adding one row can't make this loop read in this direction"
+fn no_repair(tried: Str) -> CommandResult {
+  refusal(1, "changing, taking out or adding one row can't make this loop read in {tried}")
+}
 
 test "repair lists the first way to get each message" with scenarios {
   with_key(checked_hi_ma_key, () => {
@@ -64,6 +65,12 @@ test "repair refuses bad input as read does" with scenarios {
   })
 }
 
+test "repair says so if neither direction has a repair" with scenarios {
+  with_key(commonest_letters_key, () => {
+    expect run_command("repair key blue blue blue blue blue blue") == no_repair("either direction")
+  })
+}
+
 test "repair finds a slip in a loop that was typed backwards" with scenarios {
   with_key(checked_txt, () => {
     expect run_command("repair key g b w r r r w r g r w b g r r r") == CommandResult {
@@ -78,10 +85,12 @@ test "repair finds a slip in a loop that was typed backwards" with scenarios {
 
 test "repair warns of a loop that reads in reverse, whatever else it finds" with scenarios {
   with_key(checked_hi_ma_key, () => {
-    expect run_command("repair key w r w w r b b w w b r w w r w b r r w r r")
-      == CommandResult { exit_code: 1, stderr: warning("HI MA") + refusal(1, no_repair).stderr }
-    expect run_command("repair key b b b b b b")
-      == refusal(1, no_repair.replace("this direction", "either direction"))
+    expect run_command("repair key w r w w r b b w w b r w w r w b r r w r r") == CommandResult {
+      exit_code: 1,
+      stderr: warning("HI MA") + no_repair("this direction").stderr,
+    }
+
+    expect run_command("repair key b b b b b b") == no_repair("either direction")
 
     write_file("key", checked_xyz_key)
     expect run_command("repair key a b") == CommandResult { stdout: "Nothing to repair: \"\"\n" }
@@ -102,8 +111,10 @@ test "repair warns of a loop that reads in reverse, whatever else it finds" with
 
 test "a loop that reads in reverse gets no backward repairs" with scenarios {
   with_key(hi_ma_key, () => {
-    expect run_command("repair key w r b b w w b r w w r w b r r w r r")
-      == CommandResult { exit_code: 1, stderr: warning("HI MA") + refusal(1, no_repair).stderr }
+    expect run_command("repair key w r b b w w b r w w r w b r r w r r") == CommandResult {
+      exit_code: 1,
+      stderr: warning("HI MA") + no_repair("this direction").stderr,
+    }
   })
 }
 

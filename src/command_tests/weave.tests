@@ -1,7 +1,7 @@
-import server/scenarios { CommandResult, run_command }
+import server/scenarios { CommandResult, run_command, write_file }
 import ../main { with_key, with_tiny_key }
 import ./answers { refusal }
-import ./keys { checked_hi_ma_key }
+import ./keys { checked_hi_ma_key, commonest_letters_key }
 
 test "weave prints a chart, or just the rows" with scenarios {
   with_tiny_key(() => {
@@ -15,6 +15,8 @@ test "weave prints a chart, or just the rows" with scenarios {
 test "weave names every letter that the key lacks" with scenarios {
   with_tiny_key(() => {
     expect run_command("weave key Oh no no") == refusal(1, "the key has no word for space n")
+    write_file("key", commonest_letters_key)
+    expect run_command("weave key ZOE") == refusal(1, "the key has no word for Z")
   })
 }
 
