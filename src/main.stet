@@ -1,7 +1,5 @@
-// The command line. Everything else in the program uses no ports.
+// The command line.
 import cli
-import io
-import system
 import terminal
 import unicode
 import ./bracelet { carries }
@@ -9,12 +7,13 @@ import ./chart
 import ./code { Colour, Length, is_upper_bound }
 import ./direction { Refusal, is_spoiled }
 import ./families { Families, count_is_upper_bound }
-import ./invisible
+import ./failure { bad_input, impossible }
 import ./key { Key }
 import ./key_file
 import ./palette { Palette }
 import ./repairs { Repair }
 import ./search { Finding }
+import ./streams { load_key, load_rows, print, remark, report, warn }
 
 // Designs comma-free codes over thread colours, and weaves messages into bracelets with them.
 type Command =
@@ -48,30 +47,20 @@ Command is cli.Cli
 Design is cli.Cli { length as "-n --length ROWS", budget as "--budget CHOICES" }
 Argument is cli.Cli { colour as "COLOUR", letters as "--letters TEXT" }
 
-table Problem | exit_code: u8 {
-  impossible  | 1  // The request makes sense, but can't be met.
-  bad_input   | 2
-  lost_output | 3
-  closed_pipe | 141
-}
-
-data Failure { problem: Problem, message: Text }
-
 // Every error is written by `report`, which shows its invisible characters. All else goes through
 // `warn` or `print`, which fail if it's lost, apart from what `design` says of its search.
-claim never uses Log except [report, warn, design]
+claim never uses Log except [report, warn, remark]
+claim never uses remark except [design]
 claim never uses Stdout except [print, cli.read]  // That's told not to print the help.
 
 fn main() -> u8 {
-  run_command_line() catch failure { return report(failure) }
+  run_command_line() catch e { return report(e) }
   0
 }
 
 fn run_command_line() {
   command = cli.read<Command>("bracelet", prints_help: false) catch e {
-    if e.reason is not :help {
-      fail Failure { problem: :bad_input, message: "{e.text().unquoted()} (see --help)" }
-    }
+    if e.reason is not :help { fail bad_input("{e.text().unquoted()} (see --help)") }
 
     // A second --letters only replaces the first, so the help doesn't invite one.
     for line in e.help {
@@ -82,12 +71,6 @@ fn run_command_line() {
   }
 
   run(command)
-}
-
-fn report(failure: Failure) -> u8 {
-  if failure.problem is :closed_pipe { return failure.problem.exit_code }
-  message = system.unquoted_line(invisible.spelled_out(failure.message))
-  io.report(failure.problem.exit_code, "bracelet: {message}")
 }
 
 fn run(command: Command) {
@@ -112,7 +95,7 @@ fn colours_and_text(arguments: [Argument]) -> (List<Text>, Text?) {
   var colours = List<Text>(), text: Text? = none, are_colours_over = false
   for argument in arguments {
     match argument {
-      :colour(_) if are_colours_over => fail Failure { problem: :bad_input, message: quotes_advice }
+      :colour(_) if are_colours_over => fail bad_input(quotes_advice)
       :colour(name) => colours.push(name)
       :letters(given) => {
         text = given
@@ -142,28 +125,24 @@ fn design(colours: List<Text>, given_text: Text?, options: Design) {
     }
   }
 
-  palette = Palette.new(colours) catch e { fail Failure { problem: :bad_input, message: "{e}" } }
-  families = Families.new(palette.names.size, options.length) catch e {
-    fail Failure { problem: :bad_input, message: "{e}" }
-  }
+  palette = Palette.new(colours) catch e { fail bad_input("{e}") }
+  families = Families.new(palette.names.size, options.length) catch e { fail bad_input("{e}") }
 
   // A search can be long, so this is tested first.
-  wanted = given_text.map(text => key.letters_to_carry(text)) catch e {
-    fail Failure { problem: :bad_input, message: "{e}" }
-  }
+  wanted = given_text.map(text => key.letters_to_carry(text)) catch e { fail bad_input("{e}") }
 
   finding = search.find_code(families, options.budget)
   proof count_is_upper_bound(families)
-  io.print_error(summary(finding, families.count()))
+  remark(summary(finding, families.count()))
 
   letters = wanted else key.usual_letters(finding.code.words.size)
   designed = Key.new(palette, finding.code, letters, options.checked) catch e {
-    fail Failure { problem: :impossible, message: "{e}" }
+    fail impossible("{e}")
   }
 
   missing = designed.lacking("ABCDEFGHIJKLMNOPQRSTUVWXYZ")
   if given_text is none and not missing.is_empty() {
-    io.print_error("There's no room for {missing}. Add colours or rows, or choose with --letters.")
+    remark("There's no room for {missing}. Add colours or rows, or choose with --letters.")
   }
 
   print(key_file.format(designed))
@@ -184,7 +163,7 @@ fn weave(chosen: Key, text: Str, options: Weave) {
   message = chosen.letters_for(text)
   rows = bracelet.weave(chosen, message) catch _ {
     missing = chosen.lacking(key.text_of(message))
-    fail Failure { problem: :impossible, message: "the key has no word for {missing}" }
+    fail impossible("the key has no word for {missing}")
   }
 
   warn_of_other_message(chosen, rows, message)
@@ -219,7 +198,7 @@ fn read(chosen: Key, colours: List<Text>) {
 
   rows = load_rows(chosen.palette, colours)
   choice = direction.choose(chosen, rows) catch refused {
-    fail Failure { problem: :impossible, message: explain(refused, chosen, rows) }
+    fail impossible(explain(refused, chosen, rows))
   }
 
   if choice.is_turned {
@@ -261,7 +240,7 @@ fn repair(chosen: Key, colours: List<Text>) {
   if found.is_empty() {
     tried = if in_reverse is none { "either direction" } else { "this direction" }
     message = "changing, taking out or adding one row can't make this loop read in {tried}"
-    fail Failure { problem: :impossible, message }
+    fail impossible(message)
   }
 
   print_repairs(found, chosen.palette)
@@ -306,41 +285,4 @@ fn explain(refused: Refusal, chosen: Key, rows: [Colour]) -> Text {
 
   if not refused.reads_in_reverse { return "{reason}; try the repair command" }
   "{reason}; a row may be wrong, or the loop may be backwards; try the repair command"
-}
-
-fn load_rows(palette: Palette, colours: List<Text>) -> List<Colour> {
-  pattern = if colours.is_empty() { read_input() } else { colours.join(" ") }
-  palette.parse_rows(pattern) catch e { fail Failure { problem: :bad_input, message: "{e}" } }
-}
-
-fn read_input() -> Text {
-  input = io.read_stdin() catch e { fail Failure { problem: :bad_input, message: e.unquoted() } }
-  text = input.utf8() else fail Failure { problem: :bad_input, message: "the input isn't UTF-8" }
-  text.trim_prefix("\u{feff}")
-}
-
-fn load_key(file: cli.File) -> Key {
-  text = io.read_text(file.path()) catch e {
-    fail Failure { problem: :bad_input, message: e.unquoted() }
-  }
-
-  key_file.parse(text) catch e {
-    fail Failure { problem: :bad_input, message: "{file.text()}: {e.reason}" }
-  }
-}
-
-// Writes a notice or a warning. The output could mislead without it, so it's a failure to lose one.
-fn warn(line: Str) {
-  if Stderr.write("{line}\n") is :failed(reason) {
-    fail lost(io.Error { path: "standard error", reason })
-  }
-}
-
-fn print(text: Str) {
-  io.with_stdout(add => add(text)) catch e { fail lost(e) }
-}
-
-fn lost(e: io.Error) -> Failure {
-  problem: Problem = if e.reason is :closed { :closed_pipe } else { :lost_output }
-  Failure { problem, message: "the output is incomplete: {e}" }
 }
