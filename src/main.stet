@@ -2,9 +2,10 @@
 import cli
 import terminal
 import unicode
+import ./arguments { Command, Design, Weave }
 import ./bracelet { carries }
 import ./chart
-import ./code { Colour, Length, is_upper_bound }
+import ./code { Colour, is_upper_bound }
 import ./direction { Refusal, is_spoiled }
 import ./families { Families, count_is_upper_bound }
 import ./failure { bad_input, impossible }
@@ -14,38 +15,6 @@ import ./palette { Palette }
 import ./repairs { Repair }
 import ./search { Finding }
 import ./streams { load_key, load_rows, print, remark, report, warn }
-
-// Designs comma-free codes over thread colours, and weaves messages into bracelets with them.
-type Command =
-  | design(Design)                               // search for a large code, and print its key
-  | weave(key: cli.File, message: Words, Weave)  // print a knotting chart for a message
-  // read a loop's colours, given here or on standard input
-  | read(key: cli.File, colour: List<Text>)
-  // list the ways to make a loop read by changing, taking out or adding one row
-  | repair(key: cli.File, colour: List<Text>)
-
-data Design {
-  length: Length,  // the number of rows in each word
-  arguments: List<Argument>,
-  budget: Choices = 20_000_000,  // the most choices that the search may try
-  checked: Bool,                 // end each bracelet with a word that catches a wrong row
-}
-
-// These are read into one list, since their order matters.
-type Argument =
-  | colour(Text)
-  | letters(Text)  // give words to the characters of this text, and no others
-
-data Weave {
-  rows: Bool,  // print only the colour of each row
-}
-
-type Words = List<Text> where it.size > 0
-type Choices = Int where it >= 1
-
-Command is cli.Cli
-Design is cli.Cli { length as "-n --length ROWS", budget as "--budget CHOICES" }
-Argument is cli.Cli { colour as "COLOUR", letters as "--letters TEXT" }
 
 // Every error is written by `report`, which shows its invisible characters. All else goes through
 // `warn` or `print`, which fail if it's lost, apart from what `design` says of its search.
@@ -59,18 +28,10 @@ fn main() -> u8 {
 }
 
 fn run_command_line() {
-  command = cli.read<Command>("bracelet", prints_help: false) catch e {
-    if e.reason is not :help { fail bad_input("{e.text().unquoted()} (see --help)") }
-
-    // A second --letters only replaces the first, so the help doesn't invite one.
-    for line in e.help {
-      print("{line.unquoted().trim_suffix(" (can be repeated)")}\n")
-    }
-
-    return
+  match arguments.read_request() {
+    :help(text) => print(text)
+    :command(command) => run(command)
   }
-
-  run(command)
 }
 
 fn run(command: Command) {
@@ -81,7 +42,7 @@ fn run(command: Command) {
 
   match command {
     :design(options) => {
-      (colours, text) = colours_and_text(options.arguments)
+      (colours, text) = options.colours_and_text()
       design(colours, text, options)
     }
     :weave(file, words, options) => weave(load_key(file), words.join(" "), options)
@@ -89,25 +50,6 @@ fn run(command: Command) {
     :repair(file, colours) => repair(load_key(file), colours)
   }
 }
-
-// Colours on both sides of --letters are most likely the rest of a text that has no quotes.
-fn colours_and_text(arguments: [Argument]) -> (List<Text>, Text?) {
-  var colours = List<Text>(), text: Text? = none, are_colours_over = false
-  for argument in arguments {
-    match argument {
-      :colour(_) if are_colours_over => fail bad_input(quotes_advice)
-      :colour(name) => colours.push(name)
-      :letters(given) => {
-        text = given
-        are_colours_over = not colours.is_empty()
-      }
-    }
-  }
-
-  (colours, text)
-}
-
-const quotes_advice = "there are colours both before and after --letters TEXT: put the text in quotes if it has spaces, and keep the colours together"
 
 fn design(colours: List<Text>, given_text: Text?, options: Design) {
   // What's said about larger codes is true of the colours and the length that were asked for.
