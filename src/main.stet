@@ -6,15 +6,16 @@ import ./arguments { Command, Design, Weave }
 import ./bracelet { carries }
 import ./chart
 import ./code { Colour, is_upper_bound }
-import ./direction { Refusal, is_spoiled }
+import ./direction { is_spoiled }
 import ./families { Families, count_is_upper_bound }
 import ./failure { bad_input, impossible }
 import ./key { Key }
 import ./key_file
 import ./palette { Palette }
 import ./repairs { Repair }
-import ./search { Finding }
+import ./search
 import ./streams { load_key, load_rows, print, remark, report, warn }
+import ./wording
 
 // Every error is written by `report`, which shows its invisible characters. All else goes through
 // `warn` or `print`, which fail if it's lost, apart from what `design` says of its search.
@@ -53,7 +54,7 @@ fn run(command: Command) {
 
 fn design(colours: List<Text>, given_text: Text?, options: Design) {
   // What's said about larger codes is true of the colours and the length that were asked for.
-  claim before summary(finding, family_count) {
+  claim before wording.summary(finding, family_count) {
     is_upper_bound(family_count, colours.size, options.length)
       and (finding.verdict is :unproved
         or is_upper_bound(finding.code.words.size, colours.size, options.length))
@@ -75,7 +76,7 @@ fn design(colours: List<Text>, given_text: Text?, options: Design) {
 
   finding = search.find_code(families, options.budget)
   proof count_is_upper_bound(families)
-  remark(summary(finding, families.count()))
+  remark(wording.summary(finding, families.count()))
 
   letters = wanted else key.usual_letters(finding.code.words.size)
   designed = Key.new(palette, finding.code, letters, options.checked) catch e {
@@ -83,29 +84,16 @@ fn design(colours: List<Text>, given_text: Text?, options: Design) {
   }
 
   missing = designed.lacking("ABCDEFGHIJKLMNOPQRSTUVWXYZ")
-  if given_text is none and not missing.is_empty() {
-    remark("There's no room for {missing}. Add colours or rows, or choose with --letters.")
-  }
+  if given_text is none and not missing.is_empty() { remark(wording.no_room_for(missing)) }
 
   print(key_file.format(designed))
-}
-
-fn summary(finding: Finding, family_count: Int) -> Text {
-  found = "Found {finding.code.words.size.with_noun("word", "words")} in {finding.choices.with_noun("choice", "choices")}."
-  verdict = match finding.verdict {
-    :every_family => "This is the largest possible: it has a word from every family of rotations."
-    :exhausted => "This is the largest possible: the search ruled out every larger code."
-    :unproved => "The budget ran out. A larger code may exist, with at most {family_count.with_commas()} words."
-  }
-
-  "{found}\n{verdict}"
 }
 
 fn weave(chosen: Key, text: Str, options: Weave) {
   message = chosen.letters_for(text)
   rows = bracelet.weave(chosen, message) catch _ {
     missing = chosen.lacking(key.text_of(message))
-    fail impossible("the key has no word for {missing}")
+    fail impossible(wording.no_word_for(missing))
   }
 
   warn_of_other_message(chosen, rows, message)
@@ -140,7 +128,7 @@ fn read(chosen: Key, colours: List<Text>) {
 
   rows = load_rows(chosen.palette, colours)
   choice = direction.choose(chosen, rows) catch refused {
-    fail impossible(explain(refused, chosen, rows))
+    fail impossible(wording.refusal(refused, chosen, rows))
   }
 
   if choice.is_turned {
@@ -156,19 +144,15 @@ fn read(chosen: Key, colours: List<Text>) {
 
 fn print_message(message: [Char]) { print("{key.text_of(message)}\n") }
 
-fn tell_of_turn() {
-  warn("This loop was typed backwards, so it was read in the other direction.")
-}
+fn tell_of_turn() { warn(wording.turned_round) }
 
-fn warn_of_wrong_row() {
-  warn("This could also be a bracelet with one wrong row, typed backwards; try the repair command.")
-}
+fn warn_of_wrong_row() { warn(wording.backward_wrong_row) }
 
 fn repair(chosen: Key, colours: List<Text>) {
   rows = load_rows(chosen.palette, colours)
   if bracelet.message_of(chosen, rows) is some(message) {
     warn_of_other_message(chosen, rows, message)
-    print("Nothing to repair: \"{key.text_of(message)}\"\n")
+    print(wording.nothing_to_repair(message))
     if direction.is_doubtful(chosen, rows) {
       print_repairs(repairs.find_one_way(chosen, rows, is_backwards: true), chosen.palette)
     }
@@ -180,29 +164,14 @@ fn repair(chosen: Key, colours: List<Text>) {
   if in_reverse is some(other) { warn_of(other) }
   found = repairs.find(chosen, rows)
   if found.is_empty() {
-    tried = if in_reverse is none { "either direction" } else { "this direction" }
-    message = "changing, taking out or adding one row can't make this loop read in {tried}"
-    fail impossible(message)
+    fail impossible(wording.no_repair(tried_both: in_reverse is none))
   }
 
   print_repairs(found, chosen.palette)
 }
 
 fn print_repairs(found: Map<List<Char>, Repair>, palette: Palette) {
-  for message, first in found {
-    print("{instruction(first, palette)}: \"{key.text_of(message)}\"\n")
-  }
-}
-
-fn instruction(advised: Repair, palette: Palette) -> Text {
-  row = advised.row + 1
-  step = match advised.action {
-    :change(colour) => "Change row {row} to {palette.names[colour]}"
-    :take_out => "Take out row {row}"
-    :add(colour) => "Add {palette.names[colour]} before row {row}"
-  }
-
-  if advised.is_backwards { "{step}, and read it backwards" } else { step }
+  for message, first in found { print(wording.repair_line(first, message, palette)) }
 }
 
 // This comes before the output, since a closed pipe would end the program without it.
@@ -210,21 +179,4 @@ fn warn_of_other_message(chosen: Key, rows: [Colour], message: [Char]) {
   if bracelet.other_message(chosen, rows, message) is some(other) { warn_of(other) }
 }
 
-fn warn_of(other: [Char]) {
-  warn("Read in the other direction, this loop says \"{key.text_of(other)}\".")
-}
-
-fn explain(refused: Refusal, chosen: Key, rows: [Colour]) -> Text {
-  reason = match refused.misreading {
-    :partial_word => {
-      sizes = "each word has {chosen.code.length} rows, but the loop has {rows.size}"
-      if chosen.is_checked { "{sizes}, counting the check word's" } else { sizes }
-    }
-    :no_start => "the start word isn't in this loop"
-    :not_a_letter(row) => "the word that begins at row {row + 1} isn't a letter"
-    :wrong_check => "the check word is missing, or doesn't match the letters"
-  }
-
-  if not refused.reads_in_reverse { return "{reason}; try the repair command" }
-  "{reason}; a row may be wrong, or the loop may be backwards; try the repair command"
-}
+fn warn_of(other: [Char]) { warn(wording.other_message(other)) }
