@@ -120,6 +120,11 @@ pub fn other_message(key: Key, rows: [Colour], message: [Char]) -> List<Char>? {
   if backwards == message { none } else { backwards }
 }
 
+// Says whether this many rows make whole words, and enough for the start and any check word.
+pub fn is_whole_words(key: Key, size: Int) -> Bool {
+  size % key.code.length == 0 and size >= (1 + key.check_count()) * key.code.length
+}
+
 // Weaves a message, cuts the loop, writes its colours down and reads them back. This is here for
 // its claim, and only tests call it.
 pub fn woven_and_read(key: Key, message: [Char], cut_at: Size) -> List<Char> {

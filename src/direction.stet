@@ -1,26 +1,13 @@
 // Chooses which way round to read a loop, since it doesn't show which way it was woven.
-import ./bracelet { Misreading, carries, differ_only_at }
+import ./bracelet { Misreading, carries }
 import ./code { Colour }
 import ./key { Key }
-import ./repairs
-
-part proofs/direction
+import ./wrong_row { has_one_wrong_row, is_spoiled }
 
 pub data Choice { message: List<Char>, is_turned: Bool }
 
 // The misreading is of the rows as they were typed.
 pub data Refusal { misreading: Misreading, reads_in_reverse: Bool }
-
-// Says that these rows are some bracelet, cut anywhere, with one row in another colour.
-pub spec fn is_spoiled(key: Key, rows: [Colour]) -> Bool {
-  any woven: List<Colour> {
-    any message: List<Char> {
-      any row: Int {
-        carries(key, woven, message) and differ_only_at(woven, rows, row)
-      }
-    }
-  }
-}
 
 // Reads a loop as it was typed, or failing that in reverse.
 pub fn choose(key: Key, rows: [Colour]) -> Choice {
@@ -41,24 +28,13 @@ pub fn choose(key: Key, rows: [Colour]) -> Choice {
   }
 
   // Wherever a checked bracelet is cut, it's refused if one row has another colour.
-  claim every woven: List<Colour> {
-    every message: List<Char> {
-      every row: Int {
-        if key.is_checked and carries(key, woven, message) and differ_only_at(woven, rows, row) {
-          fails
-        }
-      }
-    }
-  } by {
-    bracelet.wrong_row_is_refused(key, woven, message, rows, row)
-    repairs.changed_row_is_wrong(key, woven, message, rows, row)
+  claim if key.is_checked and is_spoiled(key, rows) { fails } by {
+    wrong_row.spoiled_is_no_bracelet(key, rows)
   }
 
   // No other loop that reads in reverse is refused.
   claim every message: List<Char> {
-    if fails and carries(key, rows.reversed(), message) {
-      key.is_checked and any row in 0..rows.size { repairs.is_wrong_row(key, rows, row) }
-    }
+    if fails and carries(key, rows.reversed(), message) { key.is_checked and is_spoiled(key, rows) }
   }
 
   reading = bracelet.read(key, rows) catch misreading {
@@ -66,7 +42,7 @@ pub fn choose(key: Key, rows: [Colour]) -> Choice {
       else fail Refusal { misreading, reads_in_reverse: false }
 
     // One wrong row can make another bracelet in reverse, and a checked key still has to catch it.
-    if key.is_checked and repairs.has_one_wrong_row(key, rows) {
+    if key.is_checked and has_one_wrong_row(key, rows) {
       fail Refusal { misreading, reads_in_reverse: true }
     }
 
@@ -81,6 +57,5 @@ pub fn choose(key: Key, rows: [Colour]) -> Choice {
 pub fn is_doubtful(key: Key, rows: [Colour]) -> Bool {
   claim result == (key.is_checked and is_spoiled(key, rows.reversed()))
 
-  proof spoiled_has_wrong_row(key, rows.reversed())
-  key.is_checked and repairs.has_one_wrong_row(key, rows.reversed())
+  key.is_checked and has_one_wrong_row(key, rows.reversed())
 }

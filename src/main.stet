@@ -6,7 +6,7 @@ import ./arguments { Command, Design, Weave }
 import ./bracelet { carries }
 import ./chart
 import ./code { Colour, is_upper_bound }
-import ./direction { is_spoiled }
+import ./direction
 import ./families { Families, count_is_upper_bound }
 import ./failure { bad_input, impossible }
 import ./key { Key }
@@ -16,6 +16,7 @@ import ./repairs { Repair }
 import ./search
 import ./streams { load_key, load_rows, print, remark, report, warn }
 import ./wording
+import ./wrong_row { is_spoiled }
 
 // Every error is written by `report`, which shows its invisible characters. All else goes through
 // `warn` or `print`, which fail if it's lost, apart from what `design` says of its search.
@@ -132,7 +133,7 @@ fn read(chosen: Key, colours: List<Text>) {
   }
 
   if choice.is_turned {
-    proof direction.bracelet_is_not_spoiled(chosen, rows.reversed(), choice.message)
+    proof wrong_row.spoiled_is_no_bracelet(chosen, rows.reversed())
     tell_of_turn()
   } else {
     warn_of_other_message(chosen, rows, choice.message)

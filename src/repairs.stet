@@ -57,7 +57,7 @@ pub fn find_one_way(key: Key, rows: [Colour], is_backwards: Bool) -> Map<List<Ch
   }
 
   actions = all_edits(key.palette.names.size)
-    .filter(action => is_whole_words(key, rows.size + action.growth()))
+    .filter(action => bracelet.is_whole_words(key, rows.size + action.growth()))
   as_read = if is_backwards { rows.reversed() } else { copy rows }
   filter = Sieve.new(key, as_read)
   var found = Map<List<Char>, Repair>()
@@ -86,46 +86,4 @@ pub fn find_one_way(key: Key, rows: [Colour], is_backwards: Bool) -> Map<List<Ch
   }
 
   found
-}
-
-// Says that giving this row another colour makes a bracelet.
-pub spec fn is_wrong_row(key: Key, rows: [Colour], row: Int) -> Bool {
-  any colour: Colour { should_be(key, rows, row, colour) }
-}
-
-spec fn should_be(key: Key, rows: [Colour], row: Int, colour: Colour) -> Bool {
-  0 <= row < rows.size and colour != rows[row] and any message: List<Char> {
-    carries(key, Edit.change(colour).applied(rows, row), message)
-  }
-}
-
-// Says whether changing one row's colour can make a bracelet. Unlike `find`, it stops at the first.
-pub fn has_one_wrong_row(key: Key, rows: [Colour]) -> Bool {
-  claim result == any row in 0..rows.size { is_wrong_row(key, rows, row) }
-
-  if not is_whole_words(key, rows.size) { return false }
-  filter = Sieve.new(key, rows)
-  for row in 0..rows.size {
-    if not filter.may_be_wrong(row) { continue }
-    for colour in 0..key.palette.names.size {
-      invariant every done: Colour {
-        if done < colour { not should_be(key, rows, row, done) }
-      }
-
-      action = Edit.change(colour)
-      if colour == rows[row] or not filter.lets_through(action, row) { continue }
-      if bracelet.message_of(key, action.apply(rows, row)) is not none {
-        prove should_be(key, rows, row, colour)
-        return true
-      }
-    }
-
-    proof should_be_key_colour(key, rows, row)
-  }
-
-  false
-}
-
-fn is_whole_words(key: Key, size: Int) -> Bool {
-  size % key.code.length == 0 and size >= (1 + key.check_count()) * key.code.length
 }

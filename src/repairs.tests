@@ -2,6 +2,7 @@ import random
 import ./plain { all_words, words_of }
 import ./reference/repairs as reference { PlainKey }
 import ./samples { drawn_key, key_of, with_drawn_slip }
+import ./wrong_row
 
 fn in_words(repair: Repair) -> Text {
   step = match repair.action {
@@ -16,7 +17,7 @@ fn in_words(repair: Repair) -> Text {
 fn compare(key: Key, model: PlainKey, rows: [Colour]) {
   expect bracelet.message_of(key, rows) == model.read(rows)
   expect find(key, rows).map((said, repair) => (in_words(repair), copy said)) == model.repairs(rows)
-  expect has_one_wrong_row(key, rows) == model.has_one_wrong_row(rows)
+  expect wrong_row.has_one_wrong_row(key, rows) == model.has_one_wrong_row(rows)
 }
 
 test "every short loop reads and is repaired as the plain version says" {

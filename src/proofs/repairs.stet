@@ -89,30 +89,3 @@ proof fn slip_is_undone(
     }
   }
 }
-
-proof fn should_be_key_colour(key: Key, rows: [Colour], row: Int) {
-  claim every colour: Colour {
-    every message: List<Char> {
-      if 0 <= row < rows.size and carries(key, Edit.change(colour).applied(rows, row), message) {
-        colour < key.palette.names.size
-      }
-    }
-  } by {
-    bracelet.has_only_key_colours(key, Edit.change(colour).applied(rows, row), message)
-  }
-}
-
-// A row that's knotted in another colour is a wrong row.
-pub proof fn changed_row_is_wrong(
-  key: Key,
-  rows: [Colour],
-  message: List<Char>,
-  wrong: [Colour],
-  row: Int,
-) {
-  require carries(key, rows, message), bracelet.differ_only_at(rows, wrong, row)
-  claim is_wrong_row(key, wrong, row)
-
-  // Changing it back gives the bracelet again.
-  prove Edit.change(rows[row]).applied(wrong, row) == rows
-}
