@@ -110,16 +110,6 @@ pub fn message_of(key: Key, rows: [Colour]) -> List<Char>? {
   reading.message
 }
 
-// What a loop that says this message says in the other direction, if that's a different one.
-pub fn other_message(key: Key, rows: [Colour], message: [Char]) -> List<Char>? {
-  claim every other: List<Char> {
-    (result == other) == (carries(key, rows.reversed(), other) and other != message)
-  }
-
-  backwards = try message_of(key, rows.reversed())
-  if backwards == message { none } else { backwards }
-}
-
 // Says whether this many rows make whole words, and enough for the start and any check word.
 pub fn is_whole_words(key: Key, size: Int) -> Bool {
   size % key.code.length == 0 and size >= (1 + key.check_count()) * key.code.length

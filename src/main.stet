@@ -1,18 +1,18 @@
-// The command line.
+// The steps of each command.
 import cli
 import terminal
 import unicode
 import ./arguments { Command, Design, Weave }
 import ./bracelet { carries }
 import ./chart
-import ./code { Colour, is_upper_bound }
+import ./code { is_upper_bound }
 import ./direction
 import ./families { Families, count_is_upper_bound }
 import ./failure { bad_input, impossible }
 import ./key { Key }
 import ./key_file
 import ./palette { Palette }
-import ./repairs { Repair }
+import ./repairs
 import ./search
 import ./streams { load_key, load_rows, print, remark, report, warn }
 import ./wording
@@ -97,7 +97,7 @@ fn weave(chosen: Key, text: Str, options: Weave) {
     fail impossible(wording.no_word_for(missing))
   }
 
-  warn_of_other_message(chosen, rows, message)
+  warn_of_other_message(direction.other_message(chosen, rows, message))
   if options.rows {
     print(chosen.palette.format_rows(rows))
   } else {
@@ -128,56 +128,46 @@ fn read(chosen: Key, colours: List<Text>) {
   }
 
   rows = load_rows(chosen.palette, colours)
-  choice = direction.choose(chosen, rows) catch refused {
-    fail impossible(wording.refusal(refused, chosen, rows))
+  interpretation = direction.interpret(chosen, rows) catch refusal {
+    fail impossible(wording.refusal(refusal, chosen, rows))
   }
 
-  if choice.is_turned {
-    proof wrong_row.spoiled_is_no_bracelet(chosen, rows.reversed())
-    tell_of_turn()
-  } else {
-    warn_of_other_message(chosen, rows, choice.message)
-    if direction.is_doubtful(chosen, rows) { warn_of_wrong_row() }
-  }
-
-  print_message(choice.message)
+  if interpretation.is_turned { tell_of_turn() }
+  warn_of_other_message(interpretation.other_message)
+  if interpretation.is_spoiled_backwards { warn_of_wrong_row() }
+  print_message(interpretation.message)
 }
-
-fn print_message(message: [Char]) { print("{key.text_of(message)}\n") }
-
-fn tell_of_turn() { warn(wording.turned_round) }
-
-fn warn_of_wrong_row() { warn(wording.backward_wrong_row) }
 
 fn repair(chosen: Key, colours: List<Text>) {
-  rows = load_rows(chosen.palette, colours)
-  if bracelet.message_of(chosen, rows) is some(message) {
-    warn_of_other_message(chosen, rows, message)
-    print(wording.nothing_to_repair(message))
-    if direction.is_doubtful(chosen, rows) {
-      print_repairs(repairs.find_one_way(chosen, rows, is_backwards: true), chosen.palette)
+  // A loop that doesn't read is repaired as typed, and backwards too unless it reads that way.
+  claim before repairs.find(_, rows, directions) {
+    if bracelet.message_of(chosen, rows) is none {
+      directions.has(:as_typed)
+        and directions.has(:backwards) == (bracelet.message_of(chosen, rows.reversed()) is none)
     }
-
-    return
   }
 
-  in_reverse = bracelet.message_of(chosen, rows.reversed())
-  if in_reverse is some(other) { warn_of(other) }
-  found = repairs.find(chosen, rows)
-  if found.is_empty() {
-    fail impossible(wording.no_repair(tried_both: in_reverse is none))
+  rows = load_rows(chosen.palette, colours)
+  plan = direction.plan_repair(chosen, rows)
+  warn_of_other_message(plan.other_message)
+  if plan.message is some(message) { print(wording.nothing_to_repair(message)) }
+
+  found = repairs.find(chosen, rows, plan.directions)
+  if found.is_empty() and plan.message is none {
+    fail impossible(wording.no_repair(plan.directions))
   }
 
-  print_repairs(found, chosen.palette)
-}
-
-fn print_repairs(found: Map<List<Char>, Repair>, palette: Palette) {
-  for message, first in found { print(wording.repair_line(first, message, palette)) }
+  for message, first in found { print(wording.repair_line(first, message, chosen.palette)) }
 }
 
 // This comes before the output, since a closed pipe would end the program without it.
-fn warn_of_other_message(chosen: Key, rows: [Colour], message: [Char]) {
-  if bracelet.other_message(chosen, rows, message) is some(other) { warn_of(other) }
+fn warn_of_other_message(other: List<Char>?) {
+  if other is some(message) { warn(wording.other_message(message)) }
 }
 
-fn warn_of(other: [Char]) { warn(wording.other_message(other)) }
+// These steps of `read` have names so that its claims can refer to them.
+fn tell_of_turn() { warn(wording.turned_round) }
+
+fn warn_of_wrong_row() { warn(wording.spoiled_backwards) }
+
+fn print_message(message: [Char]) { print("{key.text_of(message)}\n") }

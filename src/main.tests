@@ -1,6 +1,7 @@
 // Runs the real main on a simulated machine. The tests are in command_tests/, with a file for each
 // command, and one for each subject that several commands share.
 import server/scenarios { CommandResult, run_command }
+import ./code { Colour }
 import ./command_tests/keys { tiny_key }
 
 pub fn with_tiny_key(scene: fn()) { with_key(tiny_key, scene) }

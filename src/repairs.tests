@@ -11,12 +11,19 @@ fn in_words(repair: Repair) -> Text {
     :add(colour) => "add {colour} before {repair.row}"
   }
 
-  if repair.is_backwards { "{step}, backwards" } else { step }
+  if repair.direction is :backwards { "{step}, backwards" } else { step }
+}
+
+// The directions that the plain version tries. It also repairs a loop that already reads.
+fn find_all(key: Key, rows: [Colour]) -> Map<List<Char>, Repair> {
+  reads_backwards = bracelet.message_of(key, rows.reversed()) is not none
+  find(key, rows, if reads_backwards { [:as_typed] } else { [:as_typed, :backwards] })
 }
 
 fn compare(key: Key, model: PlainKey, rows: [Colour]) {
   expect bracelet.message_of(key, rows) == model.read(rows)
-  expect find(key, rows).map((said, repair) => (in_words(repair), copy said)) == model.repairs(rows)
+  expect find_all(key, rows).map((said, repair) => (in_words(repair), copy said))
+    == model.repairs(rows)
   expect wrong_row.has_one_wrong_row(key, rows) == model.has_one_wrong_row(rows)
 }
 
@@ -43,7 +50,7 @@ test "a bracelet with slips is repaired as the plain version says" (seed: u32) {
     for slips in 1..=2 {
       rows = with_drawn_slip(rows, model.colours, edit rng)
       compare(key, model, rows)
-      if slips == 1 { expect find(key, rows).has(message) }
+      if slips == 1 { expect find_all(key, rows).has(message) }
       if rows.is_empty() { break }
     }
   }

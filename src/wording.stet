@@ -1,6 +1,6 @@
 // What the commands say of a search, a loop and its repairs.
 import ./code { Colour }
-import ./direction { Refusal }
+import ./direction { Direction, Refusal }
 import ./key { Key, text_of }
 import ./palette { Palette }
 import ./repairs { Repair }
@@ -25,7 +25,7 @@ pub fn no_word_for(missing: Str) -> Text { "the key has no word for {missing}" }
 
 pub const turned_round = "This loop was typed backwards, so it was read in the other direction."
 
-pub const backward_wrong_row =
+pub const spoiled_backwards =
   "This could also be a bracelet with one wrong row, typed backwards; try the repair command."
 
 pub fn other_message(other: [Char]) -> Text {
@@ -43,7 +43,7 @@ pub fn refusal(refused: Refusal, key: Key, rows: [Colour]) -> Text {
     :wrong_check => "the check word is missing, or doesn't match the letters"
   }
 
-  if not refused.reads_in_reverse { return "{reason}; try the repair command" }
+  if not refused.has_two_explanations { return "{reason}; try the repair command" }
   "{reason}; a row may be wrong, or the loop may be backwards; try the repair command"
 }
 
@@ -57,11 +57,11 @@ pub fn repair_line(repair: Repair, message: [Char], palette: Palette) -> Text {
     :add(colour) => "Add {palette.names[colour]} before row {row}"
   }
 
-  turn = if repair.is_backwards { ", and read it backwards" } else { "" }
+  turn = if repair.direction is :backwards { ", and read it backwards" } else { "" }
   "{step}{turn}: \"{text_of(message)}\"\n"
 }
 
-pub fn no_repair(tried_both: Bool) -> Text {
-  tried = if tried_both { "either direction" } else { "this direction" }
+pub fn no_repair(directions: [Direction]) -> Text {
+  tried = if directions.size > 1 { "either direction" } else { "this direction" }
   "changing, taking out or adding one row can't make this loop read in {tried}"
 }

@@ -16,15 +16,16 @@ pub proof fn slip_is_repaired(
   slip: Edit,
   row: Size,
   typed: List<Colour>,
+  directions: [Direction],
 ) {
-  require carries(key, rows, message)
+  require carries(key, rows, message), directions.has(:as_typed)
   require slip.can_be_at(row, rows.size), typed == slip.applied(rows, row)
-  claim if find(key, typed) returns found { found.has(message) }
+  claim if find(key, typed, directions) returns found { found.has(message) }
 
-  slip_is_undone(key, rows, message, slip, row, typed, false)
+  slip_is_undone(key, rows, message, slip, row, typed, :as_typed)
 }
 
-// So is one that's typed backwards, unless the slip has made another bracelet.
+// So is one that's typed backwards, if that direction is tried.
 pub proof fn backward_slip_is_repaired(
   key: Key,
   rows: [Colour],
@@ -32,17 +33,17 @@ pub proof fn backward_slip_is_repaired(
   slip: Edit,
   row: Size,
   typed: List<Colour>,
+  directions: [Direction],
 ) {
-  require carries(key, rows, message)
+  require carries(key, rows, message), directions.has(:backwards)
   require slip.can_be_at(row, rows.size), typed.reversed() == slip.applied(rows, row)
-  require every other: List<Char> { not carries(key, typed.reversed(), other) }
-  claim if find(key, typed) returns found { found.has(message) }
+  claim if find(key, typed, directions) returns found { found.has(message) }
 
   mirrored = slip.mirrored_row(row, rows.size)
   reversed_twice(rows)
   reversed_twice(typed)
   edit_in_reverse(slip, rows, row, mirrored)
-  slip_is_undone(key, rows.reversed(), message, slip, mirrored, typed, true)
+  slip_is_undone(key, rows.reversed(), message, slip, mirrored, typed, :backwards)
 }
 
 proof fn edit_in_reverse(action: Edit, rows: [Colour], row: Int, mirrored: Int) {
@@ -59,33 +60,33 @@ proof fn slip_is_undone(
   slip: Edit,
   row: Size,
   typed: List<Colour>,
-  is_backwards: Bool,
+  direction: Direction,
 ) {
-  require carries(key, facing(rows, is_backwards), message)
+  require carries(key, facing(rows, direction), message)
   require slip.can_be_at(row, rows.size), typed == slip.applied(rows, row)
   claim any repair: Repair {
-    repair.is_backwards == is_backwards and is_repair(key, typed, repair, message)
+    repair.direction == direction and is_repair(key, typed, repair, message)
   }
 
-  bracelet.has_only_key_colours(key, facing(rows, is_backwards), message)
+  bracelet.has_only_key_colours(key, facing(rows, direction), message)
 
   match slip {
     :change(_) => {
-      prove is_repair(key, typed, Repair { row, action: :change(rows[row]), is_backwards }, message)
+      prove is_repair(key, typed, Repair { row, action: :change(rows[row]), direction }, message)
     }
     :add(_) => {
-      prove is_repair(key, typed, Repair { row, action: :take_out, is_backwards }, message)
+      prove is_repair(key, typed, Repair { row, action: :take_out, direction }, message)
     }
     :take_out => if row < typed.size {
       prove Edit.add(rows[row]).applied(typed, row) == rows
-      prove is_repair(key, typed, Repair { row, action: :add(rows[row]), is_backwards }, message)
+      prove is_repair(key, typed, Repair { row, action: :add(rows[row]), direction }, message)
     } else {
       // The last row is put back before the first, which only moves the cut.
-      at = if is_backwards and row > 0 { 1 } else { row }
-      prove facing(Edit.add(rows[row]).applied(typed, 0), is_backwards)
-        == bracelet.cut(facing(rows, is_backwards), at)
-      bracelet.another_cut_carries(key, facing(rows, is_backwards), message, at)
-      prove is_repair(key, typed, Repair { row: 0, action: :add(rows[row]), is_backwards }, message)
+      at = if direction is :backwards and row > 0 { 1 } else { row }
+      prove facing(Edit.add(rows[row]).applied(typed, 0), direction)
+        == bracelet.cut(facing(rows, direction), at)
+      bracelet.another_cut_carries(key, facing(rows, direction), message, at)
+      prove is_repair(key, typed, Repair { row: 0, action: :add(rows[row]), direction }, message)
     }
   }
 }

@@ -43,7 +43,7 @@ pub fn PlainKey.read_either_way(self, rows: [Size]) -> (List<Char>, Bool)? {
 }
 
 // Whether a loop that reads as typed needs the warning about a wrong row.
-pub fn PlainKey.is_doubtful(self, rows: [Size]) -> Bool {
+pub fn PlainKey.is_spoiled_backwards(self, rows: [Size]) -> Bool {
   @is_checked and @has_one_wrong_row(rows.reversed())
 }
 
