@@ -104,7 +104,7 @@ fn position_of(word: Word, sorted: [Word]) -> Size {
   sorted.partition_point(other => other < word)
 }
 
-fn check_letters(letters: [Char]) {
+pub fn check_letters(letters: [Char]) {
   claim succeeds == are_letters(letters)
 
   var seen = Set<Char>()
@@ -115,35 +115,6 @@ fn check_letters(letters: [Char]) {
     if not unicode.is_printable(letter) { fail KeyError.unprintable(letter) }
     if not seen.add(letter) { fail KeyError.repeated_letter(letter) }
   }
-}
-
-// The letters that a new key needs for this text. They can't be invisible, though those of a key
-// that's loaded can.
-pub fn letters_to_carry(text: Str) -> List<Char> {
-  claim if succeeds {
-    every letter in result { not unicode.is_default_ignorable(letter) }
-  }
-
-  claim every key: Key {
-    if succeeds and key.letters == result {
-      every letter in key.letters_for(text) { key.letters.has(letter) }
-    }
-  }
-
-  letters = letters_in(clean(text))
-  if letters.first_where(letter => unicode.is_default_ignorable(letter)) is some(unseen) {
-    if not unicode.is_printable(unseen) { fail KeyError.unprintable(unseen) }
-    fail KeyError.invisible(unseen)
-  }
-
-  check_letters(letters)
-  letters
-}
-
-// Drops the selectors that ask for a character to be drawn as text or as an emoji, and joins
-// accents to their letters. The selectors go first, since one would keep an accent from joining.
-fn clean(text: Str) -> Text {
-  unicode.nfc(text.replace("\u{fe0e}", "").replace("\u{fe0f}", ""))
 }
 
 pub fn Key.start_word(self) -> read Word { @code.words[0] }
@@ -166,70 +137,6 @@ pub fn Key.check_word(self, total: Int) -> read Word {
   require @is_checked, total >= 0
 
   @numbered[total % @numbered.size]
-}
-
-// The letters to weave for a message. It's only cleaned if it can't be woven as it is, since a key
-// may have words for characters that cleaning would drop or join.
-pub fn Key.letters_for(self, message: Str) -> List<Char> {
-  claim if @can_weave(message.char_list()) {
-    @is_woven_as(message.char_list(), result)
-  } else {
-    @is_woven_as(clean(message).char_list(), result)
-  }
-
-  typed = @match_case(message)
-  if typed.all(letter => @letters.has(letter)) { typed } else { @match_case(clean(message)) }
-}
-
-// The characters of a message. One that the key only has in the other case is changed to that.
-fn Key.match_case(self, message: Str) -> List<Char> {
-  claim @is_woven_as(message.char_list(), result)
-
-  message.char_list().map(typed => @letter_for(typed))
-}
-
-fn Key.letter_for(self, typed: Char) -> Char {
-  claim @may_weave_as(typed, result)
-
-  for form in [typed, unicode.upper_char(typed), unicode.lower_char(typed)] {
-    if @letters.has(form) { return form }
-  }
-
-  // A change of case can't always be undone. The capital of ς is Σ, whose small letter is σ.
-  for letter in @letters {
-    if typed == unicode.upper_char(letter) or typed == unicode.lower_char(letter) { return letter }
-  }
-
-  typed
-}
-
-// The key has each character, in one case or the other.
-spec fn Key.can_weave(self, message: [Char]) -> Bool {
-  every typed in message {
-    any letter in @letters {
-      letter == typed or is_case_of(letter, typed) or is_case_of(typed, letter)
-    }
-  }
-}
-
-spec fn Key.is_woven_as(self, message: [Char], woven: [Char]) -> Bool {
-  woven.size == message.size and every at, typed in message { @may_weave_as(typed, woven[at]) }
-}
-
-// A character stays as it was typed, unless the key only has it in another case. Then it has to
-// become such a letter of the key.
-spec fn Key.may_weave_as(self, typed: Char, woven: Char) -> Bool {
-  needs_other_case = not @letters.has(typed)
-    and any letter in @letters { is_case_of(letter, typed) or is_case_of(typed, letter) }
-  if needs_other_case {
-    @letters.has(woven) and (is_case_of(woven, typed) or is_case_of(typed, woven))
-  } else {
-    woven == typed
-  }
-}
-
-spec fn is_case_of(form: Char, letter: Char) -> Bool {
-  form == unicode.upper_char(letter) or form == unicode.lower_char(letter)
 }
 
 // The characters of the text that have no word.

@@ -24,39 +24,12 @@ test "a small code gets the commonest letters" {
   expect usual_letters(1000) == in_order.char_list() and in_order.size == by_usefulness.size
 }
 
-test "a letter's case is only changed if the key needs that" {
-  key = small_key()
-  expect text_of(key.letters_for("ab Éx")) == "AB éx"
-  expect text_of(Key.new(key.palette, key.code, ['a', 'A']).letters_for("aA")) == "aA"
-  expect key.lacking("A\txBx") == "U+0009 x"
-}
-
-test "a letter is found by its other case, even if that doesn't change back into it" {
-  (letters, typed) = each(("φως", "ΦΩΣ"), ("kız", "KIZ"), ("İY", "iy"), ("AẞE", "aße"))
-  key = Key.new(small_key().palette, small_key().code, letters.char_list())
-  expect text_of(key.letters_for(typed)) == letters
+test "the letters that a key lacks are each named once" {
+  expect small_key().lacking("A\txBx") == "U+0009 x"
 }
 
 expect letters_in("Anna ♥ Bob") == "Ana ♥Bob".char_list()
 expect ['x', ' ', '\t'].map(letter => label(letter)) == ["x", "space", "U+0009"]
-
-// That's every accented letter and Korean syllable, and signs such as the kelvin. Two kinds of
-// space have another spelling too, but can't be letters.
-test "however a character is spelled, it gets the same letters, and they weave each spelling" {
-  sample = small_key()
-  for number in 0..0x110000 {
-    character = "{Char.of(u32(number)) else continue}"
-    apart = unicode.nfd(character)
-    if apart == character or apart.chars.any(c => c.is_space()) { continue }
-
-    letters = unicode.nfc(character).char_list()
-    key = Key.new(sample.palette, sample.code, letters_to_carry(character))
-    for spelling in [character, apart, text_of(letters)] {
-      expect letters_to_carry(spelling) == letters
-      expect key.letters_for(spelling) == letters
-    }
-  }
-}
 
 test "words are numbered in dictionary order, with the spare ones and without the start" {
   code = Code.of(words_of("102 202 001 112 101 002"), 3)

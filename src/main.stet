@@ -14,6 +14,7 @@ import ./key_file
 import ./palette { Palette }
 import ./repairs
 import ./search
+import ./spelling
 import ./streams { load_key, load_rows, print, remark, report, warn }
 import ./wording
 import ./wrong_row { is_spoiled }
@@ -64,7 +65,7 @@ fn design(colours: List<Text>, given_text: Text?, options: Design) {
   // A key that's designed for a text weaves it, and has no invisible letter.
   claim before key_file.format(printed) {
     if given_text is some(text) {
-      (every letter in printed.letters_for(text) { printed.letters.has(letter) })
+      (every letter in spelling.letters_for(printed.letters, text) { printed.letters.has(letter) })
         and every letter in printed.letters { not unicode.is_default_ignorable(letter) }
     }
   }
@@ -73,7 +74,7 @@ fn design(colours: List<Text>, given_text: Text?, options: Design) {
   families = Families.new(palette.names.size, options.length) catch e { fail bad_input("{e}") }
 
   // A search can be long, so this is tested first.
-  wanted = given_text.map(text => key.letters_to_carry(text)) catch e { fail bad_input("{e}") }
+  wanted = given_text.map(text => spelling.letters_to_carry(text)) catch e { fail bad_input("{e}") }
 
   finding = search.find_code(families, options.budget)
   proof count_is_upper_bound(families)
@@ -91,7 +92,7 @@ fn design(colours: List<Text>, given_text: Text?, options: Design) {
 }
 
 fn weave(chosen: Key, text: Str, options: Weave) {
-  message = chosen.letters_for(text)
+  message = spelling.letters_for(chosen.letters, text)
   rows = bracelet.weave(chosen, message) catch _ {
     missing = chosen.lacking(key.text_of(message))
     fail impossible(wording.no_word_for(missing))
