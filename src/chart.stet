@@ -2,8 +2,9 @@
 import colors
 import unicode
 import extra/tui
+import ./alphabet { label, text_of }
 import ./code { Colour }
-import ./key { Key, label, text_of }
+import ./key { Key }
 
 // Each thread has a shape as well as a colour, so that the chart can be followed on paper.
 const shapes = "●○◆◇■□▲△".char_list()

@@ -42,7 +42,7 @@ test "knotting the chart's rows gives the message, wherever it's cut" (picks: Li
   (colours, length) = sim.one_of([(12, 1), (10, 2), (4, 3), (3, 4), (2, 7)])
   code = search.find_code(Families.new(colours, length), 100).code
   palette = Palette.new(List.filled_by(colours, colour => "c{colour * colour}"))
-  designed = Key.new(palette, code, key.usual_letters(code.words.size), each(false, true))
+  designed = Key.new(palette, code, alphabet.usual_letters(code.words.size), each(false, true))
   message = picks.map(pick => designed.letters[Int(pick) % designed.letters.size])
   chart = draw(designed, message, bracelet.weave(designed, message), :plain)
 

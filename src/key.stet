@@ -1,8 +1,7 @@
 // A key gives meanings to a code's words. The first marks the start of a message, the next ones are
 // letters, and any others are spare. A checked key also gives each message a check word.
-import unicode
+import ./alphabet { are_letters, check_letters }
 import ./code { Code, Word, uses_only }
-import ./invisible { code_point }
 import ./palette { Palette }
 
 pub type Key {
@@ -31,18 +30,7 @@ pub type Key {
     }
   }
 
-pub spec fn are_letters(letters: [Char]) -> Bool {
-  (every letter in letters { unicode.is_printable(letter) }) and every i in 0..letters.size {
-    every j in 0..i { letters[i] != letters[j] }
-  }
-}
-
-pub type KeyError =
-  | too_few_words(needed: Int, found: Int)
-  | no_check_word
-  | repeated_letter(Char)
-  | unprintable(Char)
-  | invisible(Char)
+pub type KeyError = too_few_words(needed: Int, found: Int) | no_check_word
 
 pub KeyError is Shown {
   fn text(self) -> Text {
@@ -50,15 +38,9 @@ pub KeyError is Shown {
       :too_few_words(needed, found) =>
         "the letters and the start need {needed} words, but the code has {found}"
       :no_check_word => "a checked key needs a word besides the start"
-      :repeated_letter(letter) => "{label(letter)} has two words"
-      :unprintable(letter) => "{label(letter)} can't be a letter, since it can't be printed"
-      :invisible(letter) => "{code_point(letter)} can't be a letter, since it's invisible"
     }
   }
 }
-
-const in_order = " ABCDEFGHIJKLMNOPQRSTUVWXYZ0123456789.,!?'-&:()♥"
-const by_usefulness = " ETAOINSHRDLCUMWFGYPBVKJXQZ♥.!?,'0123456789-&:()"
 
 pub fn Key.new(
   take palette: Palette,
@@ -104,19 +86,6 @@ fn position_of(word: Word, sorted: [Word]) -> Size {
   sorted.partition_point(other => other < word)
 }
 
-pub fn check_letters(letters: [Char]) {
-  claim succeeds == are_letters(letters)
-
-  var seen = Set<Char>()
-  for at, letter in letters {
-    invariant are_letters(letters[..at])
-    invariant every other: Char { seen.has(other) == letters[..at].has(other) }
-
-    if not unicode.is_printable(letter) { fail KeyError.unprintable(letter) }
-    if not seen.add(letter) { fail KeyError.repeated_letter(letter) }
-  }
-}
-
 pub fn Key.start_word(self) -> read Word { @code.words[0] }
 
 // The letters' words, in the same order.
@@ -139,28 +108,7 @@ pub fn Key.check_word(self, total: Int) -> read Word {
   @numbered[total % @numbered.size]
 }
 
-// The characters of the text that have no word.
-pub fn Key.lacking(self, text: Str) -> Text {
-  letters_in(text).filter(letter => not @letters.has(letter)).map(letter => label(letter)).join(" ")
-}
-
-// The most useful letters for English that a code of this size has room for.
-pub fn usual_letters(word_count: Size) -> List<Char> {
-  fitting = by_usefulness.char_list().first_items(max(word_count - 1, 0))
-  in_order.char_list().filter(letter => fitting.has(letter))
-}
-
-// The different characters of a text, in the order that they first appear.
-pub fn letters_in(text: Str) -> List<Char> { Set.of(text.char_list()).into_list() }
-
-pub fn text_of(letters: [Char]) -> Text {
-  var text = ""
-  for letter in letters { text.push_char(letter) }
-  text
-}
-
-// How a letter is shown where it stands alone.
-pub fn label(letter: Char) -> Text {
-  if letter == ' ' { return "space" }
-  if unicode.is_printable(letter) { "{letter}" } else { code_point(letter) }
+// The characters that have no word, each given once.
+pub fn Key.lacking(self, message: [Char]) -> List<Char> {
+  alphabet.distinct(message).filter(letter => not @letters.has(letter))
 }

@@ -14,22 +14,12 @@ test "letters have to fit, differ and be printable" {
   expect Key.new(key.palette, key.code, "ABCDE".char_list()).spare_words().is_empty()
   expect Key.new(key.palette, key.code, "ABCDEF".char_list()) fails :too_few_words(7, 6)
   expect Key.new(key.palette, key.code, "ABA".char_list()) fails :repeated_letter('A')
-  expect Key.new(key.palette, key.code, "A\n".char_list()) fails :unprintable('\n')
-}
-
-test "a small code gets the commonest letters" {
-  expect usual_letters(1).is_empty()
-  expect usual_letters(6) == " AEOT".char_list()
-  expect usual_letters(28) == " ABCDEFGHIJKLMNOPQRSTUVWXYZ".char_list()
-  expect usual_letters(1000) == in_order.char_list() and in_order.size == by_usefulness.size
+  expect Key.new(key.palette, key.code, "A\n".char_list()) fails :unfit('\n')
 }
 
 test "the letters that a key lacks are each named once" {
-  expect small_key().lacking("A\txBx") == "U+0009 x"
+  expect small_key().lacking("A\txBx".char_list()) == ['\t', 'x']
 }
-
-expect letters_in("Anna ♥ Bob") == "Ana ♥Bob".char_list()
-expect ['x', ' ', '\t'].map(letter => label(letter)) == ["x", "space", "U+0009"]
 
 test "words are numbered in dictionary order, with the spare ones and without the start" {
   code = Code.of(words_of("102 202 001 112 101 002"), 3)

@@ -2,11 +2,12 @@
 // Each other line is a meaning and then a word. A meaning is start, space, spare or one character.
 // A checked key also has the line "checked".
 import unicode
+import ./alphabet { label }
 import ./code { Code, Flaw, Word, uses_only }
 import ./fields {
   add_field, add_line, first_field, is_field, is_one_line, joined_fields, one_field,
 }
-import ./key { Key, label }
+import ./key { Key }
 import ./palette { Palette }
 
 part proofs/key_file

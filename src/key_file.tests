@@ -1,6 +1,6 @@
 import random
+import ./alphabet { text_of }
 import ./bracelet
-import ./key { text_of }
 import ./samples { small_checked_key, small_key }
 
 const sample = """

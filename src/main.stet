@@ -2,6 +2,7 @@
 import cli
 import terminal
 import unicode
+import ./alphabet
 import ./arguments { Command, Design, Weave }
 import ./bracelet { carries }
 import ./chart
@@ -80,12 +81,12 @@ fn design(colours: List<Text>, given_text: Text?, options: Design) {
   proof count_is_upper_bound(families)
   remark(wording.summary(finding, families.count()))
 
-  letters = wanted else key.usual_letters(finding.code.words.size)
+  letters = wanted else alphabet.usual_letters(finding.code.words.size)
   designed = Key.new(palette, finding.code, letters, options.checked) catch e {
     fail impossible("{e}")
   }
 
-  missing = designed.lacking("ABCDEFGHIJKLMNOPQRSTUVWXYZ")
+  missing = designed.lacking(alphabet.a_to_z)
   if given_text is none and not missing.is_empty() { remark(wording.no_room_for(missing)) }
 
   print(key_file.format(designed))
@@ -94,8 +95,7 @@ fn design(colours: List<Text>, given_text: Text?, options: Design) {
 fn weave(chosen: Key, text: Str, options: Weave) {
   message = spelling.letters_for(chosen.letters, text)
   rows = bracelet.weave(chosen, message) catch _ {
-    missing = chosen.lacking(key.text_of(message))
-    fail impossible(wording.no_word_for(missing))
+    fail impossible(wording.no_word_for(chosen.lacking(message)))
   }
 
   warn_of_other_message(direction.other_message(chosen, rows, message))
@@ -171,4 +171,4 @@ fn tell_of_turn() { warn(wording.turned_round) }
 
 fn warn_of_wrong_row() { warn(wording.spoiled_backwards) }
 
-fn print_message(message: [Char]) { print("{key.text_of(message)}\n") }
+fn print_message(message: [Char]) { print("{alphabet.text_of(message)}\n") }

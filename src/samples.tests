@@ -1,6 +1,7 @@
 // Keys and loops that the tests of several modules share.
 import random
 import sim
+import ./alphabet
 import ./code { Code, Colour }
 import ./edits { Edit }
 import ./families { Families, FamilyId, WordId }
@@ -33,7 +34,7 @@ pub fn drawn_key(edit rng: random.Rng) -> PlainKey {
   (colours, length) = sim.one_of([(5, 1), (4, 2), (3, 3), (4, 3), (3, 4), (2, 5)])
   var words = search.find_code(Families.new(colours, length), 100).code.words
   rng.shuffle(edit words)
-  letters = key.usual_letters(2 + rng.below(words.size - 1))
+  letters = alphabet.usual_letters(2 + rng.below(words.size - 1))
   PlainKey { colours, words, letters, is_checked: rng.below(2) == 0 }
 }
 

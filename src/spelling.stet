@@ -1,6 +1,6 @@
 // Turns a text that someone typed into a key's letters, by cleaning it and changing its case.
 import unicode
-import ./key { KeyError, check_letters, letters_in }
+import ./alphabet { LetterError }
 
 // The letters that a new key needs for this text. They can't be invisible, though those of a key
 // that's loaded can.
@@ -13,14 +13,13 @@ pub fn letters_to_carry(text: Str) -> List<Char> {
     every letter in letters_for(result, text) { result.has(letter) }
   }
 
-  letters = letters_in(clean(text))
-  if letters.first_where(letter => unicode.is_default_ignorable(letter)) is some(unseen) {
-    if not unicode.is_printable(unseen) { fail KeyError.unprintable(unseen) }
-    fail KeyError.invisible(unseen)
-  }
+  letters = alphabet.distinct(clean(text).char_list())
 
-  check_letters(letters)
-  letters
+  // If several characters can't be letters, an invisible one is named, as it's the hardest to find.
+  unfit = letters.first_where(letter => unicode.is_default_ignorable(letter))
+    else letters.first_where(letter => not unicode.is_printable(letter))
+    else return letters
+  fail LetterError.unfit(unfit)
 }
 
 // The letters to weave for a message. It's only cleaned if it can't be woven as it is, since a key

@@ -1,4 +1,4 @@
-import ./key { text_of }
+import ./alphabet { text_of }
 
 test "a letter's case is only changed if the key needs that" {
   expect text_of(letters_for("AB é".char_list(), "ab Éx")) == "AB éx"
@@ -19,7 +19,7 @@ test "however a character is spelled, it gets the same letters, and they weave e
     if apart == character or apart.chars.any(c => c.is_space()) { continue }
 
     letters = unicode.nfc(character).char_list()
-    key.check_letters(letters)
+    alphabet.check_letters(letters)
     for spelling in [character, apart, text_of(letters)] {
       expect letters_to_carry(spelling) == letters
       expect letters_for(letters, spelling) == letters

@@ -1,7 +1,8 @@
 // What the commands say of a search, a loop and its repairs.
+import ./alphabet { label, text_of }
 import ./code { Colour }
 import ./direction { Direction, Refusal }
-import ./key { Key, text_of }
+import ./key { Key }
 import ./palette { Palette }
 import ./repairs { Repair }
 import ./search { Finding }
@@ -17,11 +18,13 @@ pub fn summary(finding: Finding, family_count: Int) -> Text {
   "{found}\n{verdict}"
 }
 
-pub fn no_room_for(missing: Str) -> Text {
-  "There's no room for {missing}. Add colours or rows, or choose with --letters."
+pub fn no_room_for(missing: [Char]) -> Text {
+  "There's no room for {listed(missing)}. Add colours or rows, or choose with --letters."
 }
 
-pub fn no_word_for(missing: Str) -> Text { "the key has no word for {missing}" }
+pub fn no_word_for(missing: [Char]) -> Text { "the key has no word for {listed(missing)}" }
+
+fn listed(letters: [Char]) -> Text { letters.map(letter => label(letter)).join(" ") }
 
 pub const turned_round = "This loop was typed backwards, so it was read in the other direction."
 

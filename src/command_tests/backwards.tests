@@ -1,6 +1,6 @@
 // Loops that read in reverse: which are turned round, which are refused, and the warnings.
 import server/scenarios { CommandResult, run_command, write_file }
-import ../key
+import ../alphabet { text_of }
 import ../main { run_on, spaced, with_key, with_tiny_key }
 import ../plain { words_of }
 import ../reference/repairs as reference { PlainKey }
@@ -89,7 +89,7 @@ test "there's a warning exactly when the other direction gives a different messa
     rows.add(words[letter + 1])
   }
 
-  other = plain_reading(words, key.text_of(rows.char_list().reversed()))
+  other = plain_reading(words, text_of(rows.char_list().reversed()))
   stderr = if other is some(text) and text != message { warning(text) } else { "" }
   with_key(key_text("a b c d", words.join(" "), "XYZ"), () => {
     expect run_command("weave key '{message}' --rows")
@@ -134,7 +134,7 @@ test "a checked bracelet with one wrong row is refused, even if it reads in reve
       expect refused == ambiguous(reason)
     }
 
-    expect run_command("read key", input: spaced(key.text_of(rows.char_list().reversed())))
+    expect run_command("read key", input: spaced(text_of(rows.char_list().reversed())))
       == CommandResult { stdout: "HHH M\n", stderr: doubt }
   })
 }
@@ -172,7 +172,7 @@ test "with a checked key, a wrong row is refused or warned of, whichever way it'
           answer = run_on("read", typed)
           expect answer.stdout == "" or answer.stderr == doubt
           expect answer.stderr.contains("; try the repair command")
-          expect run_on("repair", typed).stdout.contains(": \"{key.text_of(message)}\"\n")
+          expect run_on("repair", typed).stdout.contains(": \"{text_of(message)}\"\n")
         }
       }
     },

@@ -1,7 +1,7 @@
 // Which letters `design --letters` and `weave` take a text to have.
 import unicode
 import server/scenarios { CommandResult, run_command, write_file }
-import ../key
+import ../alphabet { text_of }
 import ../main { design_for, with_key, with_tiny_key }
 import ./answers { refusal }
 import ./keys { first_three_letters, three_row_key }
@@ -9,7 +9,7 @@ import ./keys { first_three_letters, three_row_key }
 // Up to seven of these characters, which is as many as `three_row_key` has words for.
 fn drawn_text(characters: Str, picks: [u8]) -> Text {
   choices = characters.char_list()
-  key.text_of(picks.first_items(7).map(pick => choices[Int(pick) % choices.size]))
+  text_of(picks.first_items(7).map(pick => choices[Int(pick) % choices.size]))
 }
 
 test "an emoji picker's heart is one letter" with scenarios {
@@ -46,6 +46,7 @@ test "design spends no word on an invisible letter" with scenarios {
   with_tiny_key(() => {
     expect design_for("A\u{3164}B") == refusal(2, "U+3164 can't be a letter, since it's invisible")
     expect design_for("\t\u{3164}") == design_for("\u{3164}")
+    expect design_for("A\tB") == refusal(2, "U+0009 can't be a letter, since it can't be printed")
   })
 }
 

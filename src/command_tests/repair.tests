@@ -1,7 +1,7 @@
 import random
 import server/scenarios { CommandResult, run_command, write_file }
+import ../alphabet { text_of }
 import ../code { Colour }
-import ../key
 import ../main { run_on, with_key, with_tiny_key }
 import ../samples { drawn_key, with_drawn_slip }
 import ./answers { refusal, warning }
@@ -167,11 +167,11 @@ test "whichever way a slip is typed, repair lists my message, and all its advice
 
       for typed in [copy rows, rows.reversed()] {
         listed = run_on("repair", typed)
-        expect listed.exit_code == 0 and listed.stdout.contains(": \"{key.text_of(message)}\"\n")
+        expect listed.exit_code == 0 and listed.stdout.contains(": \"{text_of(message)}\"\n")
         for line in listed.stdout.lines() {
           (advice, quoted) = line.cut(':')
           said = model.read(followed(advice, typed)) else panic("the advice makes no bracelet")
-          expect quoted == " \"{key.text_of(said)}\""
+          expect quoted == " \"{text_of(said)}\""
         }
       }
     },

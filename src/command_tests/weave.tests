@@ -15,6 +15,7 @@ test "weave prints a chart, or just the rows" with scenarios {
 test "weave names every letter that the key lacks" with scenarios {
   with_tiny_key(() => {
     expect run_command("weave key Oh no no") == refusal(1, "the key has no word for space n")
+    expect run_command("weave key 'o\txhx'") == refusal(1, "the key has no word for U+0009 x")
     write_file("key", commonest_letters_key)
     expect run_command("weave key ZOE") == refusal(1, "the key has no word for Z")
   })
