@@ -1,7 +1,7 @@
 import random
 import sim
 import ./families { Families, WordId }
-import ./samples { family_with }
+import ./samples { family_with, word_count }
 import ./plain { passes_slow_check }
 import ./reference/board as reference
 import ./scholtz
@@ -20,7 +20,7 @@ type Steps = List<Step> where it.size <= 12
 fn joinable(families: Families, chosen: [WordId], refused: [List<WordId>]) -> List<WordId> {
   code = chosen.map(word => families.spell(word))
   List
-    .filled_by(families.word_count(), word => WordId(word))
+    .filled_by(word_count(families), word => WordId(word))
     .filter(
       word => not refused.any(words => words.has(word))
         and passes_slow_check(code + [families.spell(word)])

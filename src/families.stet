@@ -99,8 +99,6 @@ pub proof fn count_is_upper_bound(families: Families) {
   }
 }
 
-pub fn Families.word_count(self) -> Size { @powers[@length] }
-
 // Every word of every family.
 pub fn Families.candidates(self) -> [WordId] { @members }
 

@@ -1,4 +1,4 @@
-import ./samples { family_with }
+import ./samples { family_with, word_count }
 import ./plain { words_of }
 
 fn family_count(colours: ColourCount, length: Length) -> Int {
@@ -26,7 +26,7 @@ test "a family is the rotations of one word" {
 test "every word that doesn't repeat itself is in exactly one family" {
   colours = each(2, 3)
   families = Families.new(colours, each(1..=6))
-  for id in 0..families.word_count() {
+  for id in 0..word_count(families) {
     word = families.spell(WordId(id))
     var repeats = false
     for rows in 1..word.size {

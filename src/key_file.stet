@@ -4,7 +4,7 @@
 import unicode
 import ./alphabet { label }
 import ./code { Code, Flaw, Word, uses_only }
-import ./fields {
+import ./proofs/fields {
   add_field, add_line, first_field, is_field, is_one_line, joined_fields, one_field,
 }
 import ./key { Key }

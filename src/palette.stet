@@ -1,7 +1,7 @@
 // The names of the user's thread colours.
 import unicode
 import ./code { Colour, uses_only }
-import ./fields { is_field, joined_fields, printable_is_field }
+import ./proofs/fields { is_field, joined_fields, printable_is_field }
 
 pub type Palette {
   pub readonly names: List<Text>,

@@ -47,6 +47,9 @@ pub fn with_drawn_slip(rows: [Colour], colours: Size, edit rng: random.Rng) -> L
   slipped[at..] + slipped[..at]
 }
 
+// How many words there are, including those in no family.
+pub fn word_count(families: Families) -> Size { families.powers[families.length] }
+
 pub fn family_with(families: Families, word: WordId) -> FamilyId {
   FamilyId((families.candidates().find(word) else panic("it's in no family")) / families.length)
 }

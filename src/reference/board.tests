@@ -11,7 +11,7 @@ pub data Puzzle { families: Families, pieces: Pieces, family_by_word: List<Famil
 
 pub fn Puzzle.new(take families: Families) -> Puzzle {
   pieces = Pieces.new(families)
-  var family_by_word = List.filled(families.word_count(), FamilyId(0))
+  var family_by_word = List.filled(families.powers[families.length], FamilyId(0))
   for index, word in families.candidates() {
     family_by_word[word] = FamilyId(index / families.length)
   }
@@ -49,7 +49,7 @@ pub type Board {
 
 pub fn Board.new(puzzle: Puzzle) -> Board {
   families = puzzle.families
-  var words = List.filled(families.word_count(), WordState.struck)
+  var words = List.filled(families.powers[families.length], WordState.struck)
   for word in families.candidates() { words[word] = :live }
   Board {
     words,
