@@ -21,8 +21,8 @@ import cpu/simd512
 import ./bits { all_if, transpose }
 import ./families { FamilyId, WordId }
 import ./grid {
-  Candidate, End, Grid, Half, Piece, Rows, candidate, family_block, family_of, most_middle,
-  rotation_of,
+  Candidate, End, Grid, Half, Piece, Rows, candidate, family_block, family_of, grid_size,
+  lines_per_u64, most_middle, rotation_of,
 }
 
 // Any family is a correct one to try next, so a large board doesn't look through them all.
@@ -40,7 +40,7 @@ data Checkpoint {
   marked: u32,
   open_count: u32,
   rotations: u32,
-  halves: u32,
+  halves: HalfMarks,
 }
 
 // What a board has done since it was made, for the claims about the search. `largest` is the most
@@ -67,10 +67,10 @@ pub type Board<w> {
 
   // The grid's cells, and then the lines of marks. A live word has both of its cells set. A strike
   // only clears the cell that it was found by, and finding the word again does no harm.
-  lines: [u64; (128 * w + 4 * most_middle + 4) * w],
+  lines: [u64; (lines_per_u64 * w + mark_lines) * w],
 
   // The cells of the chosen words.
-  in_code: [u64; 128 * w * w],
+  in_code: [u64; lines_per_u64 * w * w],
 
   // The exposed pieces that are longer than a half. Few choices need these, so only the first
   // `long_marked` chosen words have been entered.
@@ -108,8 +108,8 @@ pub fn Board.new(grid: Grid<w>) -> Board<w> {
     order: List.filled_by(count + families_at_once, place => FamilyId(min(place, count))),
     places: List.filled_by(count, family => u32(family)),
     open_count: 0,
-    lines: [0; (128 * w + 4 * most_middle + 4) * w],
-    in_code: [0; 128 * w * w],
+    lines: [0; (lines_per_u64 * w + mark_lines) * w],
+    in_code: [0; lines_per_u64 * w * w],
     long_marks: List.filled(2 * (grid.middle - 1) * grid.half_count * w + block, u64(0)),
     long_marked: 0,
     found: [],
@@ -139,8 +139,8 @@ pub fn Board.clear(edit self, grid: Grid<w>) {
   @chosen.clear()
   @rotations[..grid.family_count].fill((u32(1) << grid.length) - 1)
   @open_count = u32(grid.family_count)
-  @lines[..128 * w * w].copy_from(grid.full)
-  @lines[128 * w * w..].fill(0)
+  @lines[..grid_size<w>()].copy_from(grid.full)
+  @lines[grid_size<w>()..].fill(0)
   @in_code.fill(0)
   @long_marks.fill(0)
   @long_marked = 0
@@ -251,7 +251,7 @@ pub inline fn Board.choose(edit self, grid: Grid<w>, word: Candidate) {
   @close(family)
   @flip_in_code(front, back)
 
-  @make_room(0)
+  @top_up_room()  // The shortcuts below make no room for themselves.
   for rows in 1..grid.middle { @cut_unevenly(grid, word, fronts, :head, rows) }
   @cut_in_half(grid, word, front, back)
   for rows in reverse 1..grid.middle { @cut_unevenly(grid, word, fronts, :tail, rows) }

@@ -14,7 +14,7 @@ simd fn Board.cut(edit self, grid: Grid<w>, word: Candidate, rows: Rows) {
   if @is_exposed(grid, tail, word) { @shield(grid, head) }
   @expose(grid, grid.mirror(head), word)
   @expose(grid, grid.mirror(tail), word)
-  @make_room(0)
+  @top_up_room()  // The shortcuts for the remaining cuts count on it.
 }
 
 // Does what `cut` would, without a branch in the usual case. Each `is_` name is 1 or 0.
@@ -38,11 +38,11 @@ inline fn Board.cut_in_half(edit self, grid: Grid<w>, word: Candidate, front: Ha
   head_first = Int(is_head_exposed)
   @find_half(tails + head_first * (heads - tails), head_first, is_head_exposed | is_tail_exposed)
   @find_half(heads + head_first * (tails - heads), 1 - head_first, 0)
-  flips = u32(
-    is_new_tail
-      | (is_new_head << 1)
-      | ((is_tail_exposed & ~@bit_in(@banned_halves(:tail), front)) << 2)
-      | ((is_head_exposed & ~@bit_in(@banned_halves(:head), back)) << 3)
+  flips = half_marks(
+    front_exposed: is_new_tail,
+    back_exposed: is_new_head,
+    front_banned: is_tail_exposed & ~@bit_in(@banned_halves(:tail), front),
+    back_banned: is_head_exposed & ~@bit_in(@banned_halves(:head), back),
   )
 
   @flip_half_marks(front, back, flips)
@@ -119,7 +119,7 @@ inline fn Board.shield(edit self, grid: Grid<w>, piece: Piece) {
 
   banned = grid.mirror(piece)
   (line, words) = @words_with(grid, banned)
-  @make_room(0)
+  @top_up_room()  // One cut may shield a piece of each of many chosen words.
   for k in 0..w {
     @find(line + k, words[k] & ~@lines[@banned_halves(piece.end) + k])
   }
@@ -264,9 +264,16 @@ inline fn Board.expose_words(
   @find(at, words & partner_exposed)
 }
 
-// Leaves room for this many more u64s, and then for all that a choice's quick cuts can find.
+// For speed, `find` doesn't test for room in `found`, so some is always kept spare. A word has
+// fewer cuts than rows, and no cut looks through more than four lines before it makes more room.
+const spare_lines = 2 * most_middle * 4
+
+// Replaces the spare room that's been used.
+inline fn Board.top_up_room(edit self) { @make_room(0) }
+
+// Leaves room for this many u64s besides the spare room, and for the strike that `reject` adds.
 inline fn Board.make_room(edit self, extra: Size) {
-  room = @found_count + extra + 8 * most_middle * w
+  room = @found_count + extra + spare_lines * w
   if @found.size < room { @found.grow_to(room, Bits { at: 0, bits: 0 }) }
   if @struck.size <= @struck_count { @struck.push(Strike { family: 0, rotations: 0 }) }
 }

@@ -3,6 +3,11 @@ part of board
 
 type Mark = exposed | shielded
 
+// The lines of marks follow the grid's. Each size of piece, from no rows to the longest half, has a
+// line for each mark at each end.
+const mark_lines_per_size = 2 * 2
+const mark_lines = mark_lines_per_size * (most_middle + 1)
+
 inline fn bit_of(half: Half) -> u64 { u64(1) << (Int(half) % 64) }
 
 // Where a line's u64s start.
@@ -10,7 +15,7 @@ inline fn Board.line(self, end: End, half: Half) -> Int { (Int(end) * 64 * w + h
 
 // For pieces of up to half a word, this line has the halves whose piece has the mark.
 inline fn Board.marks(self, mark: Mark, end: End, rows: Rows) -> Int {
-  (128 * w + rows * 4 + Int(mark) * 2 + Int(end)) * w
+  (lines_per_u64 * w + rows * mark_lines_per_size + Int(mark) * 2 + Int(end)) * w
 }
 
 // The marks of a whole half are kept as if it had no rows, so that they're in a fixed place.
@@ -35,14 +40,38 @@ inline fn Board.flip_in_code(edit self, front: Half, back: Half) {
   @in_code[@line(:tail, back) + @within(front)] ^= bit_of(front)
 }
 
-// Flips the marks that cutting a word in half can set, which have a bit each in `flips`.
-inline fn Board.flip_half_marks(edit self, front: Half, back: Half, flips: u32) {
+// The marks that cutting a word in half has set, with a bit for each. They're on the mirrors of its
+// halves, so the front is marked as a tail and the back as a head.
+type HalfMarks = u32
+
+const front_exposed_bit = 0
+const back_exposed_bit = 1
+const front_banned_bit = 2
+const back_banned_bit = 3
+
+// Each argument is 1 or 0.
+inline fn half_marks(
+  front_exposed: u64,
+  back_exposed: u64,
+  front_banned: u64,
+  back_banned: u64,
+) -> HalfMarks {
+  HalfMarks(
+    (front_exposed << front_exposed_bit)
+      | (back_exposed << back_exposed_bit)
+      | (front_banned << front_banned_bit)
+      | (back_banned << back_banned_bit)
+  )
+}
+
+// Sets these marks, or takes them back.
+inline fn Board.flip_half_marks(edit self, front: Half, back: Half, flips: HalfMarks) {
   (front_at, back_at) = (@within(front), @within(back))
   (front_bit, back_bit) = (Int(front) % 64, Int(back) % 64)
-  @lines[@exposed_halves(:tail) + front_at] ^= u64(flips & 1) << front_bit
-  @lines[@exposed_halves(:head) + back_at] ^= u64((flips >> 1) & 1) << back_bit
-  @lines[@banned_halves(:tail) + front_at] ^= u64((flips >> 2) & 1) << front_bit
-  @lines[@banned_halves(:head) + back_at] ^= u64((flips >> 3) & 1) << back_bit
+  @lines[@exposed_halves(:tail) + front_at] ^= u64((flips >> front_exposed_bit) & 1) << front_bit
+  @lines[@exposed_halves(:head) + back_at] ^= u64((flips >> back_exposed_bit) & 1) << back_bit
+  @lines[@banned_halves(:tail) + front_at] ^= u64((flips >> front_banned_bit) & 1) << front_bit
+  @lines[@banned_halves(:head) + back_at] ^= u64((flips >> back_banned_bit) & 1) << back_bit
 }
 
 // A long piece only counts if a word other than the newest one exposes it.

@@ -16,6 +16,12 @@ pub type Candidate = u32
 // A bit of the grid, as its line times 64w plus its place in the line. Each word has two.
 pub type Cell = u32
 
+// Each u64 in a line has bits for 64 halves, and each half has a line as a front and one as a back.
+pub const lines_per_u64 = 2 * 64
+
+// How many u64s all the cells take.
+pub inline fn grid_size<w>() -> Size { lines_per_u64 * w * w }
+
 // These follow from `max_words`, since there are at least two colours.
 pub const most_middle = 11
 pub type HalfRows = Int where 1 <= it <= most_middle
@@ -25,9 +31,15 @@ type HalfCount = Int where 0 <= it <= 1 << most_middle
 // Lists with an item for each family are padded to a multiple of this, so vectors can cover them.
 pub const family_block = 32
 
-// Masks are for the exhaustive worker, which shields short pieces over and over, and only runs on a
-// small puzzle. Those have at most 12 rows, so a mask fits in a u16.
-const most_families_to_mask = 1000
+// Past this, trying every code could never finish, so the search doesn't try. Only the worker that
+// does try needs masks, since it shields short pieces over and over. Such a small puzzle has at
+// most 12 rows, so a mask fits in a u16.
+pub const most_families_to_exhaust = 1000
+
+// A word may begin anywhere in its family's first turn, which is two halves long. The board's cuts
+// look up to three halves on from there, and this way they needn't wrap around.
+const halves_ahead = 3
+const halves_per_family = 2 + halves_ahead
 
 pub type End = head | tail
 
@@ -44,9 +56,9 @@ pub type Grid<w> {
   pub readonly powers: List<u32>,
   // Every candidate's two cells are set.
   pub readonly full: List<u64>,
-  // The word in each cell.
+  // The word in each cell, as far as the last back's line.
   pub readonly candidates: List<Candidate>,
-  // For each family, the front of each rotation, going two and a half times around.
+  // For each family, the front of each rotation, going on around for `halves_per_family` halves.
   fronts: List<Half>,
   // These are by end, rows and half, for each piece that's no longer than a half.
   alike: List<u64>,
@@ -79,7 +91,7 @@ pub fn Grid.new(families: Families) -> Grid<w> {
     half_count,
     family_count: families.count(),
     powers: families.powers,
-    full: List.filled(128 * w * w, u64(0)),
+    full: List.filled(grid_size<w>(), u64(0)),
     candidates: List.filled((64 * w + half_count) * 64 * w, u32(0)),
     fronts: [],
     alike: [],
@@ -89,7 +101,7 @@ pub fn Grid.new(families: Families) -> Grid<w> {
     masks_start: [],
   }
 
-  grid.fronts.reserve(families.candidates().size * 5 / 2)
+  grid.fronts.reserve(families.count() * halves_per_family * middle)
   if grid.has_masks() {
     grid.masks.reserve(2 * Int(families.powers[..middle].sum()) * grid.padded_count())
   }
@@ -114,7 +126,9 @@ fn Grid.add_family(edit self, family: Int, words: [WordId]) {
     }
   }
 
-  for at in 0..5 * @middle { @fronts.push(Half(Int(words[at % @length]) / @half_count)) }
+  for at in 0..halves_per_family * @middle {
+    @fronts.push(Half(Int(words[at % @length]) / @half_count))
+  }
 }
 
 fn Grid.add_pieces(edit self, end: End, rows: Rows) {
@@ -159,7 +173,7 @@ fn Grid.add_masks(edit self, end: End, rows: Rows) {
 // There's always at least one family past the real ones.
 pub inline fn Grid.padded_count(self) -> Size { (@family_count + 1).round_up(family_block) }
 
-pub inline fn Grid.has_masks(self) -> Bool { @family_count <= most_families_to_mask }
+pub inline fn Grid.has_masks(self) -> Bool { @family_count <= most_families_to_exhaust }
 
 // For each family, the rotations that have a piece that's shorter than a half.
 pub inline fn Grid.masks_for(self, piece: Piece) -> [u16] {
@@ -188,15 +202,20 @@ pub inline fn Grid.id_of(self, word: Candidate) -> WordId {
   WordId(Int(@near(word, :head)) * @half_count + @near(word, :tail))
 }
 
+// Where the word's own front is in `fronts`.
+inline fn Grid.first_front(self, word: Candidate) -> Int {
+  Int(family_of(word)) * halves_per_family * @middle + rotation_of(word)
+}
+
 // The fronts of a word's rotations, starting with its own. The one at `middle` is its back.
 pub inline fn Grid.fronts_from(self, word: Candidate) -> [Half] {
-  start = Int(family_of(word)) * 5 * @middle + rotation_of(word)
-  @fronts[start..start + 3 * @middle]
+  start = @first_front(word)
+  @fronts[start..start + halves_ahead * @middle]
 }
 
 // The half that's at this end of the word.
 pub inline fn Grid.near(self, word: Candidate, end: End) -> Half {
-  @fronts[Int(family_of(word)) * 5 * @middle + rotation_of(word) + Int(end) * @middle]
+  @fronts[@first_front(word) + Int(end) * @middle]
 }
 
 // The same word's other cell.

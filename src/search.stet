@@ -6,7 +6,7 @@ import ./backtrack { Budget }
 import ./board { Board, Tally }
 import ./code { Code, is_code_in, is_upper_bound }
 import ./families { Families, WordId, count_is_upper_bound }
-import ./grid { Candidate, Grid }
+import ./grid { Candidate, Grid, most_families_to_exhaust }
 import ./scholtz
 import ./walker { Walker }
 
@@ -19,9 +19,6 @@ pub type Verdict =
 pub data Finding { code: Code, verdict: Verdict, choices: Int, tally: ProofOnly<Tally> }
 
 const worker_count = 4
-
-// Past this, trying every code could never finish, and its choices are much slower than a walker's.
-const most_families_to_exhaust = 1000
 
 // How many choices each worker makes in a round. Small puzzles end in the short early rounds.
 const first_round = 64
@@ -192,6 +189,7 @@ fn run_round<w>(edit workers: [Worker<w>], grid: Grid<w>, round: Budget, to_beat
 }
 
 fn method_for<w>(worker: Int, grid: Grid<w>, start: [Candidate]) -> Method<w> {
+  // The exhaustive worker's choices are much slower than a walker's.
   if worker == worker_count - 1 and grid.family_count <= most_families_to_exhaust {
     :exhaust(Exhaustive { board: Board.new(grid) })
   } else {
