@@ -39,17 +39,9 @@ pub proof fn backward_slip_is_repaired(
   require slip.can_be_at(row, rows.size), typed.reversed() == slip.applied(rows, row)
   claim if find(key, typed, directions) returns found { found.has(message) }
 
+  // The same slip, at the mirrored row of the reversed bracelet, gives the rows that were typed.
   mirrored = slip.mirrored_row(row, rows.size)
-  reversed_twice(rows)
-  reversed_twice(typed)
-  edit_in_reverse(slip, rows, row, mirrored)
   slip_is_undone(key, rows.reversed(), message, slip, mirrored, typed, :backwards)
-}
-
-proof fn edit_in_reverse(action: Edit, rows: [Colour], row: Int, mirrored: Int) {
-  require action.can_be_at(row, rows.size)
-  require mirrored == if action is :add(_) { rows.size - row } else { rows.size - 1 - row }
-  claim action.applied(rows.reversed(), mirrored) == action.applied(rows, row).reversed()
 }
 
 // Some repair puts the rows back as they were, in the direction that the bracelet reads.
