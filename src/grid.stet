@@ -101,7 +101,7 @@ pub fn Grid.new(families: Families) -> Grid<w> {
     masks_start: [],
   }
 
-  grid.fronts.reserve(families.count() * halves_per_family * middle)
+  grid.fronts.reserve(families.candidates().size * halves_per_family / 2)
   if grid.has_masks() {
     grid.masks.reserve(2 * Int(families.powers[..middle].sum()) * grid.padded_count())
   }
